@@ -1,0 +1,31 @@
+// The steps, and what each one costs.
+import ./reserves { Muscle, Reserves }
+
+// `extra` is added to the step's main muscle when the step replaces another.
+pub table Step | difficulty: Int | muscle: Muscle | legs: Int | back: Int | hands: Int
+    | extra: Int {
+  tap   | 1 | :legs  | 2 | 0 | 0 | 1
+  sway  | 1 | :back  | 0 | 2 | 0 | 1
+  chime | 1 | :hands | 0 | 0 | 2 | 1
+  kick  | 2 | :legs  | 3 | 1 | 0 | 2
+  arch  | 2 | :back  | 0 | 3 | 1 | 2
+  ring  | 2 | :hands | 1 | 0 | 3 | 2
+  leap  | 3 | :legs  | 4 | 0 | 2 | 3
+  flip  | 3 | :back  | 2 | 4 | 0 | 3
+  vault | 3 | :hands | 0 | 2 | 4 | 3
+}
+
+pub fn Step.cost(self) -> Reserves { Reserves { legs: @legs, back: @back, hands: @hands } }
+
+pub fn Step.cost_as_substitute(self) -> Reserves {
+  @cost().plus(Reserves.of_muscle(@muscle, @extra))
+}
+
+// A step is answered by itself, or by another that's just as difficult.
+pub fn Step.answers(self, asked: Step) -> Bool { @difficulty == asked.difficulty }
+
+pub proof fn substitution_costs_more(asked: Step, substitute: Step) {
+  require substitute.answers(asked)
+
+  claim substitute.cost_as_substitute().total() > asked.cost().total()
+}
