@@ -26,3 +26,17 @@ pub fn Reserves.total(self) -> Int { @legs + @back + @hands }
 pub fn Reserves.plus(self, other: Reserves) -> Reserves {
   Reserves { legs: @legs + other.legs, back: @back + other.back, hands: @hands + other.hands }
 }
+
+pub fn Reserves.minus(self, other: Reserves) -> Reserves {
+  Reserves { legs: @legs - other.legs, back: @back - other.back, hands: @hands - other.hands }
+}
+
+pub fn Reserves.covers(self, cost: Reserves) -> Bool {
+  @legs >= cost.legs and @back >= cost.back and @hands >= cost.hands
+}
+
+pub fn Reserves.weakest(self) -> Muscle {
+  claim every muscle: Muscle { @in_muscle(result) <= @in_muscle(muscle) }
+
+  if @legs <= min(@back, @hands) { :legs } else if @back <= @hands { :back } else { :hands }
+}

@@ -29,3 +29,39 @@ pub proof fn substitution_costs_more(asked: Step, substitute: Step) {
 
   claim substitute.cost_as_substitute().total() > asked.cost().total()
 }
+
+// Why a step was danced.
+pub type Role = matching | replacing(Step) | added
+
+// One step as the audience saw it.
+pub data Danced { step: Step, role: Role }
+
+pub fn Danced.cost(self) -> Reserves {
+  if @role is :replacing(_) { @step.cost_as_substitute() } else { @step.cost() }
+}
+
+// What the table above says that a step takes from one muscle.
+pub spec fn listed_amount(danced: Danced, muscle: Muscle) -> Int {
+  step = danced.step
+  amount = match muscle {
+    :legs => step.legs
+    :back => step.back
+    :hands => step.hands
+  }
+
+  if danced.role is :replacing(_) and muscle == step.muscle { amount + step.extra } else { amount }
+}
+
+pub spec fn listed_total(steps: [Danced], muscle: Muscle) -> Int {
+  steps.sum(danced => listed_amount(danced, muscle))
+}
+
+pub fn cost_of(steps: [Danced]) -> Reserves {
+  claim result.legs == listed_total(steps, :legs)
+  claim result.back == listed_total(steps, :back)
+  claim result.hands == listed_total(steps, :hands)
+
+  var total = Reserves {}
+  for danced in steps { total = total.plus(danced.cost()) }
+  total
+}

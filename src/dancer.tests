@@ -1,0 +1,23 @@
+const leap = Danced { step: :leap, role: :matching }
+
+fn weak_in_the_legs() -> Dancer { Dancer.new(Reserves { legs: 12, back: 40, hands: 38 }) }
+
+test "a reserve can be spent to exactly nothing, and no further" {
+  var dancer = weak_in_the_legs()
+  dancer.perform([leap, leap, leap])
+  expect dancer.left == Reserves { legs: 0, back: 40, hands: 32 }
+  expect dancer.perform([Danced { step: :ring, role: :added }]) fails TooTired { .. }
+}
+
+test "a substitute pays its extra" {
+  var dancer = weak_in_the_legs()
+  dancer.perform([Danced { step: :vault, role: :replacing(:leap) }])
+  expect dancer.left == Reserves { legs: 12, back: 38, hands: 31 }
+}
+
+test "a sequence that can't be finished isn't started" {
+  var dancer = weak_in_the_legs()
+  expect dancer.perform([leap, leap, leap, leap]) fails TooTired { .. }
+  expect dancer.left == dancer.dealt
+  expect dancer.shown.is_empty()
+}
