@@ -1,0 +1,43 @@
+import ./reserves { Reserves }
+
+// The player opens, and is weak in the legs. The computer is weak in the hands.
+fn after(moves: [Move]) -> Duel {
+  var duel = Duel.new(
+    Reserves { legs: 12, back: 40, hands: 38 },
+    Reserves { legs: 40, back: 38, hands: 12 },
+    :player,
+  )
+  for move in moves { duel.play(move) }
+  duel
+}
+
+test "a substitute pays extra once, and stays in the sequence" {
+  duel = after([:add(:ring), :answer([:kick]), :add(:tap), :answer([:kick, :tap])])
+  expect duel.computer.left == Reserves { legs: 33, back: 37, hands: 12 }
+  expect duel.player.left == Reserves { legs: 6, back: 39, hands: 35 }
+  expect duel.floor == Floor { turn: :player, sequence: [:kick, :tap] }
+}
+
+test "a dancer may yield before or after answering, and opens the next round" {
+  expected = Floor { turn: :computer, round_winners: [:player] }
+  expect after([:add(:tap), :yield]).floor == expected
+  expect after([:add(:tap), :answer([:tap]), :yield]).floor == expected
+}
+
+test "the third round won ends the duel" {
+  var duel = after([:yield, :yield, :add(:tap), :yield, :yield])
+  expect duel.floor.stage == :adding
+  duel.play(:yield)
+  expect duel.floor.stage == :finished
+  expect duel.floor.round_winners == [:computer, :computer, :player, :player, :player]
+  expect duel.play(each(Move.yield, Move.add(:tap), Move.answer([]))) fails :wrong_stage
+}
+
+test "moves that break a rule are refused" {
+  expect after([:answer([])]) fails :wrong_stage
+  expect after([:add(:tap), :add(:tap)]) fails :wrong_stage
+  expect after([:add(:tap), :answer([:tap, :tap])]) fails :wrong_length(1)
+  expect after([:add(:leap), :answer([:tap])]) fails :wrong_difficulty(:leap, :tap)
+  vaults: List<Move> = [:add(:vault), :answer([:vault]), :add(:vault), :answer([:vault, :vault])]
+  expect after(vaults + [:add(:vault), :answer([:vault, :vault, :vault])]) fails :too_tired(_)
+}
