@@ -52,10 +52,7 @@ pub fn as_danced(sequence: [Step], answer: [Step]) -> List<Danced> {
 
   claim is_record_of(result, sequence, answer)
 
-  List.filled_by(answer.size, at => Danced {
-    step: answer[at],
-    role: if answer[at] == sequence[at] { :matching } else { :replacing(sequence[at]) },
-  })
+  List.filled_by(answer.size, at => answer[at].in_answer_to(sequence[at]))
 }
 
 // Every step that differs from the sequence is recorded as a substitute, and no other is.

@@ -65,3 +65,7 @@ pub fn cost_of(steps: [Danced]) -> Reserves {
   for danced in steps { total = total.plus(danced.cost()) }
   total
 }
+
+pub fn Step.in_answer_to(self, asked: Step) -> Danced {
+  Danced { step: self, role: if self == asked { :matching } else { :replacing(asked) } }
+}

@@ -1,0 +1,37 @@
+import ./duel { as_danced }
+import ./steps { cost_of }
+
+test "an exact match comes first, when it can be paid for" {
+  answers = affordable([:leap, :tap], Reserves { legs: 20, back: 20, hands: 20 })
+  expect answers[0] == Answer { steps: [:leap, :tap], cost: Reserves { legs: 6, hands: 2 } }
+}
+
+test "with no legs left, only a vault answers a leap" {
+  expect affordable([:leap], Reserves { back: 9, hands: 7 }).map(answer => answer.steps)
+    == [[:vault]]
+  expect affordable([:leap], Reserves { back: 9, hands: 6 }).is_empty()
+}
+
+type Amount = Int where 0 <= it <= 20
+type ShortSequence = List<Step> where it.size <= 5
+
+fn every_answer(sequence: [Step]) -> List<List<Step>> {
+  last = sequence.last() else return [[]]
+  substitutes = Step.all.filter(step => step.difficulty == last.difficulty)
+  every_answer(sequence[..sequence.size - 1])
+    .flat_map(start => substitutes.map(step => start + [step]))
+}
+
+test "merging answers loses no cost that can be paid" (
+  sequence: ShortSequence,
+  legs: Amount,
+  back: Amount,
+  hands: Amount,
+) {
+  left = Reserves { legs, back, hands }
+  costs = every_answer(sequence).map(steps => cost_of(as_danced(sequence, steps)))
+  answers = affordable(sequence, left)
+  expect Set.of(answers.map(answer => answer.cost))
+    == Set.of(costs.filter(cost => left.covers(cost)))
+  expect answers.all(answer => answer.cost == cost_of(as_danced(sequence, answer.steps)))
+}
