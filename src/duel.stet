@@ -1,7 +1,7 @@
 // The rules of a duel. The player's moves and the computer's all go through `Duel.play`.
 import ./dancer { Dancer, TooTired }
 import ./deals { Deal }
-import ./steps { Danced, Step }
+import ./steps { Danced, Step, least_difficulty }
 
 pub const rounds_to_win = 3
 
@@ -20,6 +20,7 @@ pub type Refusal =
   | wrong_stage
   | wrong_length(asked: Int)
   | wrong_difficulty(asked: Step, given: Step)
+  | too_easy(least: Int)
   | too_tired(TooTired)
 
 // All that's in plain sight, apart from the steps that were danced.
@@ -119,6 +120,10 @@ fn Duel.answer(edit self, answer: [Step]) {
 }
 
 fn Duel.add(edit self, step: Step) {
+  if not step.can_follow(@floor.sequence) {
+    fail Refusal.too_easy(least_difficulty(@floor.sequence.size))
+  }
+
   @perform([Danced { step, role: :added }])
   @floor.sequence.push(step)
   @floor.stage = :answering

@@ -41,3 +41,13 @@ test "moves that break a rule are refused" {
   vaults: List<Move> = [:add(:vault), :answer([:vault]), :add(:vault), :answer([:vault, :vault])]
   expect after(vaults + [:add(:vault), :answer([:vault, :vault, :vault])]) fails :too_tired(_)
 }
+
+test "the third step has to be of difficulty 2, and the fifth of 3" {
+  two: List<Move> = [:add(:leap), :answer([:leap]), :add(:sway), :answer([:flip, :sway])]
+  expect after(two + [:add(:sway)]) fails :too_easy(2)
+  three = two + [:add(:arch), :answer([:flip, :sway, :arch])]
+  expect after(three + [:add(:sway)]) fails :too_easy(2)
+  four = three + [:add(:arch), :answer([:flip, :sway, :arch, :arch])]
+  expect after(four + [:add(:arch)]) fails :too_easy(3)
+  expect after(four + [:add(:vault)]).floor.sequence.size == 5
+}

@@ -24,6 +24,17 @@ pub fn Step.cost_as_substitute(self) -> Reserves {
 // A step is answered by itself, or by another that's just as difficult.
 pub fn Step.answers(self, asked: Step) -> Bool { @difficulty == asked.difficulty }
 
+// The easiest step that may be added to a sequence of this length.
+pub table least_difficulty(length: Int) -> Int {
+  0..=1 => 1
+  2..=3 => 2
+  else  => 3
+}
+
+pub fn Step.can_follow(self, sequence: [Step]) -> Bool {
+  @difficulty >= least_difficulty(sequence.size)
+}
+
 pub proof fn substitution_costs_more(asked: Step, substitute: Step) {
   require substitute.answers(asked)
 
