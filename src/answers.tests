@@ -3,13 +3,14 @@ import ./steps { cost_of }
 
 test "an exact match comes first, when it can be paid for" {
   answers = affordable([:leap, :tap], Reserves { legs: 20, back: 20, hands: 20 })
-  expect answers[0] == Answer { steps: [:leap, :tap], cost: Reserves { legs: 6, hands: 2 } }
+  expect answers[0]
+    == Answer { steps: [:leap, :tap], cost: Reserves { legs: 6, back: 1, hands: 1 } }
 }
 
-test "with no legs left, only a vault answers a leap" {
-  expect affordable([:leap], Reserves { back: 9, hands: 7 }).map(answer => answer.steps)
+test "with tired legs and back, only a vault answers a leap" {
+  expect affordable([:leap], Reserves { legs: 3, back: 6, hands: 7 }).map(answer => answer.steps)
     == [[:vault]]
-  expect affordable([:leap], Reserves { back: 9, hands: 6 }).is_empty()
+  expect affordable([:leap], Reserves { legs: 3, back: 6, hands: 6 }).is_empty()
 }
 
 type Amount = Int where 0 <= it <= 20

@@ -5,14 +5,14 @@ fn weak_in_the_legs() -> Dancer { Dancer.new(Reserves { legs: 12, back: 40, hand
 test "a reserve can be spent to exactly nothing, and no further" {
   var dancer = weak_in_the_legs()
   dancer.perform([leap, leap, leap])
-  expect dancer.left == Reserves { legs: 0, back: 40, hands: 32 }
+  expect dancer.left == Reserves { legs: 0, back: 37, hands: 35 }
   expect dancer.perform([Danced { step: :ring, role: :added }]) fails TooTired { .. }
 }
 
 test "a substitute pays its extra" {
   var dancer = weak_in_the_legs()
   dancer.perform([Danced { step: :vault, role: :replacing(:leap) }])
-  expect dancer.left == Reserves { legs: 12, back: 38, hands: 31 }
+  expect dancer.left == Reserves { legs: 11, back: 39, hands: 31 }
 }
 
 test "a sequence that can't be finished isn't started" {

@@ -3,8 +3,8 @@ import random
 import ./reserves { Reserves }
 
 pub const total = 90
-pub const weak_least = 12
-pub const weak_most = 18
+pub const weak_least = 8
+pub const weak_most = 16
 pub const strong_most = 45
 
 pub fn is_deal(reserves: Reserves) -> Bool {
@@ -42,8 +42,8 @@ pub fn draw(edit rng: random.Rng) -> Deal {
 }
 
 test "every deal has one clear weak spot" {
-  expect all().size == 3 * (13 + 14 + 15 + 16 + 17 + 18 + 19)
+  expect all().size == 3 * (9 + 10 + 11 + 12 + 13 + 14 + 15 + 16 + 17)
   for deal in all() {
-    expect [deal.legs, deal.back, deal.hands].count(amount => amount < 27) == 1
+    expect [deal.legs, deal.back, deal.hands].count(amount => amount < 29) == 1
   }
 }

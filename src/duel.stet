@@ -3,7 +3,7 @@ import ./dancer { Dancer, TooTired }
 import ./deals { Deal }
 import ./steps { Danced, Step, least_difficulty }
 
-pub const rounds_to_win = 3
+pub const rounds_to_win = 2
 
 pub type Side = player | computer
 

@@ -24,12 +24,12 @@ test "a dancer may yield before or after answering, and opens the next round" {
   expect after([:add(:tap), :answer([:tap]), :yield]).floor == expected
 }
 
-test "the third round won ends the duel" {
-  var duel = after([:yield, :yield, :add(:tap), :yield, :yield])
+test "the second round won ends the duel" {
+  var duel = after([:yield, :add(:tap), :yield])
   expect duel.floor.stage == :adding
   duel.play(:yield)
   expect duel.floor.stage == :finished
-  expect duel.floor.round_winners == [:computer, :computer, :player, :player, :player]
+  expect duel.floor.round_winners == [:computer, :player, :player]
   expect duel.play(each(Move.yield, Move.add(:tap), Move.answer([]))) fails :wrong_stage
 }
 

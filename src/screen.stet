@@ -9,10 +9,10 @@ fn cost_text(cost: Reserves) -> Text {
 }
 
 pub fn step_list() -> Text {
-  var lines: List<Text> = ["  step    difficulty   cost               cost as a substitute"]
+  var lines: List<Text> = ["  step    difficulty   cost                       cost as a substitute"]
   for step in Step.all {
     difficulty = "{step.difficulty}".pad_end(13)
-    cost = cost_text(step.cost()).pad_end(19)
+    cost = cost_text(step.cost()).pad_end(27)
     lines.push("  {step.name.pad_end(8)}{difficulty}{cost}{cost_text(step.cost_as_substitute())}")
   }
 

@@ -1,6 +1,7 @@
 // The steps, and what each one costs.
 import ./reserves { Muscle, Reserves }
 
+// The hardest steps need every muscle, so that no dancer can afford to let one run out.
 // `extra` is added to the step's main muscle when the step replaces another.
 pub table Step | difficulty: Int | muscle: Muscle | legs: Int | back: Int | hands: Int
     | extra: Int {
@@ -10,9 +11,9 @@ pub table Step | difficulty: Int | muscle: Muscle | legs: Int | back: Int | hand
   kick  | 2 | :legs  | 3 | 1 | 0 | 2
   arch  | 2 | :back  | 0 | 3 | 1 | 2
   ring  | 2 | :hands | 1 | 0 | 3 | 2
-  leap  | 3 | :legs  | 4 | 0 | 2 | 3
-  flip  | 3 | :back  | 2 | 4 | 0 | 3
-  vault | 3 | :hands | 0 | 2 | 4 | 3
+  leap  | 3 | :legs  | 4 | 1 | 1 | 3
+  flip  | 3 | :back  | 1 | 4 | 1 | 3
+  vault | 3 | :hands | 1 | 1 | 4 | 3
 }
 
 pub fn Step.cost(self) -> Reserves { Reserves { legs: @legs, back: @back, hands: @hands } }
