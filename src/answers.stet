@@ -24,3 +24,8 @@ pub fn affordable(sequence: [Step], left: Reserves) -> List<Answer> {
 
   answers.sorted_by(answer => answer.cost.total())
 }
+
+// The steps that may be added to the sequence, and can be paid for.
+pub fn additions(sequence: [Step], left: Reserves) -> List<Step> {
+  Step.all.filter(step => step.can_follow(sequence) and left.covers(step.cost()))
+}

@@ -1,4 +1,5 @@
 // A guess at a dancer's weak spot, from their substitutions. Unlike the estimate, it can be fooled.
+import random
 import ./deals { Deal }
 import ./estimate
 import ./reserves { Muscle, Reserves }
@@ -44,4 +45,9 @@ fn Suspicion.chance(self, muscle: Muscle) -> F64 {
 
 pub fn Suspicion.weak_spot(self) -> Muscle? {
   Muscle.all.first_where(muscle => @chance(muscle) >= enough_to_suspect)
+}
+
+// Picks a deal, each as often as it's suspected.
+pub fn Suspicion.draw(self, edit rng: random.Rng) -> Deal {
+  @deals[rng.weighted(@weights) else panic("the dancer's own deal has some weight")]
 }

@@ -1,0 +1,90 @@
+// Quickly imagines how the rest of a duel might go, with both dancers following simple habits.
+// This only advises the computer, and never touches a real dancer.
+import random
+import ./duel { rounds_to_win }
+import ./reserves { Muscle, Reserves }
+import ./steps { Step }
+
+pub data Imagined { left: Reserves, rounds_won: Int }
+
+// It's the mover's turn to answer the sequence, which is empty if they open the round.
+pub data Rehearsal { mover: Imagined, waiter: Imagined, sequence: List<Step> }
+
+// Returns whether the dancer who moves first wins the duel.
+pub fn mover_wins(take rehearsal: Rehearsal, edit rng: random.Rng) -> Bool {
+  var is_first_mover = true
+  while rehearsal.waiter.rounds_won < rounds_to_win {
+    if rehearsal.dances_on(edit rng) {
+      swap(edit rehearsal.mover, edit rehearsal.waiter)
+      is_first_mover = not is_first_mover
+    } else {
+      rehearsal.waiter.rounds_won += 1
+      rehearsal.sequence.clear()
+    }
+  }
+
+  not is_first_mover
+}
+
+// Answers and adds a step, or returns false to yield. The sequence is of no use after a yield.
+fn Rehearsal.dances_on(edit self, edit rng: random.Rng) -> Bool {
+  var left = @mover.left
+  for edit step in @sequence {
+    answer = easiest_answer(step, left) else return false
+    left = left.minus(answer.in_answer_to(step).cost())
+    step = answer
+  }
+
+  added = @best_attack(left, edit rng) else return false
+  left = left.minus(added.cost())
+  if not @is_worth_it(left, edit rng) { return false }
+  @mover.left = left
+  @sequence.push(added)
+  true
+}
+
+// A dancer who can spare a round gives it up when one turn would take too much of what they have.
+fn Rehearsal.is_worth_it(self, left_after: Reserves, edit rng: random.Rng) -> Bool {
+  if @waiter.rounds_won == rounds_to_win - 1 or @sequence.is_empty() { return true }
+  rounds_needed = rounds_to_win - @mover.rounds_won
+  cost = @mover.left.total() - left_after.total()
+  F64(cost * rounds_needed) < F64(@mover.left.total()) * (0.3 + 0.7 * rng.float())
+}
+
+fn easiest_answer(asked: Step, left: Reserves) -> Step? {
+  var easiest: Step? = none, least = F64.infinity()
+  for step in Step.all {
+    cost = step.in_answer_to(asked).cost()
+    if not step.answers(asked) or not left.covers(cost) { continue }
+
+    // The step's plain cost counts too, as it will come back on the dancer's next turn.
+    felt = strain(cost, left) + strain(step.cost(), left)
+    if felt < least {
+      easiest = step
+      least = felt
+    }
+  }
+
+  easiest
+}
+
+// Prefers a step that's hard on the other dancer and easy on oneself, with some whim.
+fn Rehearsal.best_attack(self, left: Reserves, edit rng: random.Rng) -> Step? {
+  var best: Step? = none, most = -F64.infinity()
+  for step in Step.all {
+    cost = step.cost()
+    if not step.can_follow(@sequence) or not left.covers(cost) { continue }
+    gain = strain(cost, @waiter.left) - 1.2 * strain(cost, left) + 0.05 * rng.float()
+    if gain > most {
+      best = step
+      most = gain
+    }
+  }
+
+  best
+}
+
+// How much a cost hurts. It hurts more in a muscle that has little left.
+pub fn strain(cost: Reserves, left: Reserves) -> F64 {
+  Muscle.all.sum(muscle => F64(cost.in_muscle(muscle)) / F64(left.in_muscle(muscle) + 10))
+}

@@ -1,0 +1,35 @@
+// What one dancer can see of a duel. The computer's moves and the player's screen are each made
+// from a View, which has no place for the other dancer's reserves.
+import ./duel { Duel, Floor, Side }
+import ./reserves { Reserves }
+import ./steps { Danced }
+
+pub data View {
+  side: Side,
+  left: Reserves,
+  shown: List<Danced>,
+  other_shown: List<Danced>,
+  floor: Floor,
+}
+
+pub fn View.new(duel: Duel, side: Side) -> View {
+  claim result.left == duel.dancer(side).left and result.shown == duel.dancer(side).shown
+  claim result.other_shown == duel.dancer(side.other()).shown
+
+  View {
+    side,
+    left: duel.dancer(side).left,
+    shown: duel.dancer(side).shown,
+    other_shown: duel.dancer(side.other()).shown,
+    floor: duel.floor,
+  }
+}
+
+// Two duels look the same if they differ only in the other dancer's reserves.
+pub proof fn hides_the_others_reserves(a: Duel, b: Duel, side: Side) {
+  require a.floor == b.floor
+  require identical(a.dancer(side), b.dancer(side))
+  require a.dancer(side.other()).shown == b.dancer(side.other()).shown
+
+  claim View(a, side) == View(b, side)
+}
