@@ -1,0 +1,52 @@
+// Reads what the player types. Whether a move is allowed is for the duel to say.
+import ./duel { Move }
+import ./steps { Step }
+
+pub type Command = move(Move) | list_steps | help | quit
+
+pub type Mistake = unknown_command | no_such_position | repeated_position
+
+pub fn parse(line: Str, sequence: [Step]) -> Command {
+  lower = line.lower_ascii()
+  words = lower.words().list()
+  match words {
+    ["match" | "m"] => :move(:answer(sequence))
+    ["yield" | "y"] => :move(:yield)
+    ["steps"] => :list_steps
+    ["help" | "h" | "?"] => :help
+    ["quit" | "q"] => :quit
+    [word] => :move(:add(parse_step(word)))
+    else => :move(:answer(substitute(sequence, words)))
+  }
+}
+
+fn parse_step(word: Str) -> Step {
+  Step.all.first_where(step => word == step.name or word == step.name.first_bytes(1))
+    else fail Mistake.unknown_command
+}
+
+// Reads pairs such as "1 sway 3 ring". The rest of the sequence is matched.
+fn substitute(sequence: [Step], words: [Str]) -> List<Step> {
+  if words.is_empty() or words.size % 2 != 0 { fail Mistake.unknown_command }
+  var answer = copy sequence, seen = Set<Int>()
+  for pair in words.chunks(2) {
+    position = pair[0].to_int() else fail Mistake.unknown_command
+    step = parse_step(pair[1])
+    if not (1 <= position <= sequence.size) { fail Mistake.no_such_position }
+    if seen.has(position) { fail Mistake.repeated_position }
+    _ = seen.add(position)
+    answer[position - 1] = step
+  }
+
+  answer
+}
+
+// What to type in order to give this answer.
+pub fn spell_answer(sequence: [Step], answer: [Step]) -> Text {
+  var pairs = List<Text>()
+  for at, step in answer {
+    if step != sequence[at] { pairs.push("{at + 1} {step.name}") }
+  }
+
+  if pairs.is_empty() { "match" } else { pairs.join(" ") }
+}
