@@ -1,6 +1,42 @@
 // Everything that the player reads. Each function returns whole lines, and prints nothing.
+import ./answers
+import ./commands { Mistake }
+import ./deals
+import ./duel { Floor, Move, Refusal, Side, rounds_to_win }
 import ./reserves { Muscle, Reserves }
 import ./steps { Step }
+import ./view { View }
+
+pub fn welcome() -> Text {
+  """
+    ANSWER ME IN STEPS
+
+    In the scissors dance of Peru's Andes, dancers take turns answering and
+    surpassing each other's feats, to harp, violin and the ring of their blades.
+    This game borrows that idea. Its steps and rules are invented.
+
+    {help()}
+    """
+}
+
+pub fn help() -> Text {
+  """
+    You and your rival each have {deals.total} strength, split in secret among legs, back
+    and hands. One muscle is weak, with {deals.weak_least} to {deals.weak_most}, and none has more than {deals.strong_most}.
+    It has to last the whole duel, which goes to the first to win {rounds_to_win} rounds.
+
+    On your turn, answer the sequence and add a step, or yield the round. A third
+    step must be of difficulty 2 or more, and a fifth of 3. A substitute spares a
+    muscle and stays in the sequence, but costs extra, and your rival is watching.
+
+      match           dance the sequence as it stands
+      1 sway 3 ring   dance it with substitutes for steps 1 and 3
+      leap            add a step, once you have answered
+      yield           give up the round, and open the next
+      steps           list what each step costs
+      help, quit      (a first letter will do for any word but `steps`)
+    """
+}
 
 // Leaves out the muscles that aren't used, as in "legs 3, back 1".
 fn cost_text(cost: Reserves) -> Text {
@@ -17,4 +53,128 @@ pub fn step_list() -> Text {
   }
 
   lines.join("\n")
+}
+
+// A step with its cost in legs, back and hands, as in "kick  3/1/0".
+fn priced(step: Step, cost: Reserves) -> Text {
+  "{step.name.pad_end(6)}{cost.legs}/{cost.back}/{cost.hands}"
+}
+
+fn row(label: Str, cell: fn(Muscle) -> Text) -> Text {
+  "  " + label.pad_end(28) + Muscle.all.map(muscle => cell(muscle).pad_start(8)).join("")
+}
+
+fn heading_row() -> Text { row("", muscle => muscle.name) }
+
+fn reserves_row(label: Str, reserves: Reserves) -> Text {
+  row(label, muscle => "{reserves.in_muscle(muscle)}")
+}
+
+fn score(floor: Floor) -> Text {
+  "you {floor.rounds_won(:player)}, rival {floor.rounds_won(:computer)}"
+}
+
+pub fn round_heading(floor: Floor) -> Text {
+  "\n=== Round {floor.round_winners.size + 1}: {score(floor)} ==="
+}
+
+table description(step: Step) -> Str {
+  :tap   => "heel and toe, quick as the violin"
+  :sway  => "a slow lean, with ribbons trailing"
+  :chime => "the blades keep time with the harp"
+  :kick  => "low kicks from a deep crouch"
+  :arch  => "a bend until the hat brushes the ground"
+  :ring  => "the blades circle overhead and never miss a beat"
+  :leap  => "a high spring that lands on the tips of the toes"
+  :flip  => "from flat on the ground to standing, in one snap"
+  :vault => "over on one hand, while the other keeps ringing"
+}
+
+// Tells of a move that was made in answer to this sequence.
+pub fn narrate(side: Side, move: Move, asked: [Step]) -> Text {
+  match (side, move) {
+    (:player, :answer(answer)) => "You answer: {answer_text(asked, answer)}."
+    (:computer, :answer(answer)) => "Your rival answers: {answer_text(asked, answer)}."
+    (:player, :add(step)) => "You add {step.name}: {description(step)}."
+    (:computer, :add(step)) => "Your rival adds {step.name}: {description(step)}."
+    (:player, :yield) => "You lower your blades, and yield the round."
+    (:computer, :yield) => "Your rival bows, and yields the round."
+  }
+}
+
+fn answer_text(asked: [Step], answer: [Step]) -> Text {
+  var parts = List<Text>()
+  for at, step in answer {
+    parts.push(
+      if step == asked[at] { step.name } else { "{step.name} (instead of {asked[at].name})" }
+    )
+  }
+
+  parts.join(", ")
+}
+
+pub fn prompt(view: View) -> Text {
+  request = if view.floor.stage is :answering { ask_for_answer(view) } else { ask_for_step(view) }
+  "\n{heading_row()}\n{reserves_row("You have", view.left)}\n\n{request}"
+}
+
+fn ask_for_answer(view: View) -> Text {
+  var lines: List<Text> = ["     sequence        substitutes     (costs are legs/back/hands)"]
+  for at, asked in view.floor.sequence {
+    others = Step.all.filter(step => step != asked and step.answers(asked))
+    choices = others.map(step => priced(step, step.cost_as_substitute())).join("   ")
+    lines.push("{"{at + 1}".pad_start(3)}  {priced(asked, asked.cost())}     {choices}")
+  }
+
+  lines.push("Your answer? Type `match`, a number and its substitute, or `yield`.")
+  lines.join("\n")
+}
+
+fn ask_for_step(view: View) -> Text {
+  choices = answers.additions(view.floor.sequence, view.left)
+  var lines = List<Text>()
+  for group in choices.chunks_by(step => step.difficulty) {
+    listed = group.map(step => priced(step, step.cost())).join("   ")
+    lines.push("  difficulty {group[0].difficulty}:   {listed}")
+  }
+
+  lines.push("Your new step? Type its name, or `yield`. (Costs are legs/back/hands.)")
+  lines.join("\n")
+}
+
+pub table mistake(kind: Mistake) -> Str {
+  :unknown_command   => "That isn't a command. Type `help` to see them."
+  :no_such_position  => "The sequence has no step with that number."
+  :repeated_position => "Give each number only once."
+}
+
+pub fn refusal(reason: Refusal, floor: Floor) -> Text {
+  match reason {
+    :wrong_stage if floor.stage is :answering => "Answer the sequence before you add a step."
+    :wrong_stage => "There's nothing to answer now. Add a step, or yield."
+    :wrong_length(asked) => "The sequence has {asked.with_noun("step", "steps")}."
+    :wrong_difficulty(asked, given) =>
+      "A substitute has to be just as difficult, so {given.name} can't replace {asked.name}."
+    :too_easy(least) => "By now a new step has to be of difficulty {least} or more."
+    :too_tired(tired) => {
+      short =
+        Muscle.all.filter(muscle => tired.cost.in_muscle(muscle) > tired.left.in_muscle(muscle))
+      needs = short.map(
+        muscle => "{tired.cost.in_muscle(muscle)} from your {muscle.name}, where you have {tired.left.in_muscle(muscle)}"
+      )
+      "That would take {needs.join(", and ")}."
+    }
+  }
+}
+
+pub fn outcome(floor: Floor) -> Text {
+  verdict = if floor.stage is not :finished {
+    "You leave the duel unfinished"
+  } else if floor.rounds_won(:player) == rounds_to_win {
+    "You win the duel"
+  } else {
+    "Your rival wins the duel"
+  }
+
+  "\n=== {verdict}: {score(floor)} ==="
 }

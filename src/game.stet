@@ -1,0 +1,65 @@
+// One sitting: the player's lines go in, and the lines to print come out.
+import random
+import ./commands
+import ./computer
+import ./deals
+import ./duel { Duel, Move, Side }
+import ./screen
+import ./view { View }
+
+pub type Game { duel: Duel, rng: random.Rng, effort: Int, has_quit: Bool = false }
+
+pub fn Game.new(seed: u32, effort: Int = computer.full_effort) -> Game {
+  // The computer gets a generator of its own, and never the one that dealt the reserves.
+  var dealer = random.stream(seed, 0)
+  opener: Side = if dealer.below(2) == 0 { :player } else { :computer }
+  duel = Duel(deals.draw(edit dealer), deals.draw(edit dealer), opener)
+  Game { duel, rng: random.stream(seed, 1), effort }
+}
+
+pub fn Game.is_over(self) -> Bool { @has_quit or @duel.floor.stage is :finished }
+
+pub fn Game.begin(edit self) -> Text {
+  var lines: List<Text> = [screen.welcome(), screen.round_heading(@duel.floor)]
+  @advance(edit lines)
+  lines.join("\n")
+}
+
+pub fn Game.respond(edit self, line: Str) -> Text {
+  require not @is_over()
+
+  command = commands.parse(line, @duel.floor.sequence) catch e { return screen.mistake(e) }
+  var lines = List<Text>()
+  match command {
+    :move(move) => @play(move, edit lines) catch e { return screen.refusal(e, @duel.floor) }
+    :list_steps => lines.push(screen.step_list())
+    :help => lines.push(screen.help())
+    :quit => @has_quit = true
+  }
+
+  @advance(edit lines)
+  lines.join("\n")
+}
+
+fn Game.play(edit self, move: Move, edit lines: List<Text>) {
+  before = @duel.floor
+  @duel.play(move)
+  lines.push(screen.narrate(before.turn, move, before.sequence))
+  if move is :yield and not @is_over() { lines.push(screen.round_heading(@duel.floor)) }
+}
+
+// Plays on until the player has something to decide, or the game is over.
+fn Game.advance(edit self, edit lines: List<Text>) {
+  while not @is_over() {
+    if @duel.floor.turn is :player {
+      lines.push(screen.prompt(View(@duel, :player)))
+      return
+    }
+
+    for move in computer.take_turn(View(@duel, :computer), @effort, edit @rng) {
+      @play(move, edit lines) catch _ { panic("the computer only chooses legal moves") }
+    }
+  }
+
+  lines.push(screen.outcome(@duel.floor))
+}

@@ -1,0 +1,56 @@
+import ./steps { Step }
+
+// In this duel the rival opens, and the player has legs 36, back 39 and hands 15.
+fn begun() -> Game {
+  var game = Game(1)
+  expect game.begin().contains("Your rival adds sway")
+  game
+}
+
+test "each mistake is explained, and changes nothing" {
+  var game = begun()
+  for (line, message) in [
+    ("", "That isn't a command. Type `help` to see them."),
+    ("tap", "Answer the sequence before you add a step."),
+    ("2 tap", "The sequence has no step with that number."),
+    ("1 tap 1 chime", "Give each number only once."),
+    ("1 leap", "A substitute has to be just as difficult, so leap can't replace sway."),
+  ] {
+    expect game.respond(line) == message
+    expect game.duel == begun().duel
+  }
+}
+
+test "a substitution is told and paid for" {
+  var game = begun()
+  reply = game.respond("1 chime")
+  expect reply.starts_with("You answer: chime (instead of sway).\n")
+  expect reply.contains("You have                          36      39      12\n")
+  expect game.respond("match") == "There's nothing to answer now. Add a step, or yield."
+}
+
+type Position = Int where 0 <= it <= 5
+type Typed = matching | swapping(Position, Step) | adding(Step) | yielding | other(Text)
+
+fn Typed.line(self) -> Text {
+  match self {
+    :matching => "match"
+    :swapping(position, step) => "{position} {step.name}"
+    :adding(step) => step.name
+    :yielding => "yield"
+    :other(text) => text
+  }
+}
+
+test "a line either makes a move or leaves the duel alone" (seed: u32, input: List<Typed>) {
+  var game = Game(seed, 2)
+  _ = game.begin()
+  for typed in input {
+    if game.is_over() { break }
+    before = game.duel
+    reply = game.respond(typed.line())
+    has_moved = ["You answer", "You add", "You lower"].any(start => reply.starts_with(start))
+    expect has_moved == (game.duel != before)
+    expect game.is_over() or game.duel.floor.turn is :player
+  }
+}
