@@ -20,6 +20,8 @@ pub fn Game.new(seed: u32, effort: Int = computer.full_effort) -> Game {
 pub fn Game.is_over(self) -> Bool { @has_quit or @duel.floor.stage is :finished }
 
 pub fn Game.begin(edit self) -> Text {
+  claim if @is_over() { screen.reveal_reserves called } else { screen.reveal_reserves never called }
+
   var lines: List<Text> = [screen.welcome(), screen.round_heading(@duel.floor)]
   @advance(edit lines)
   lines.join("\n")
@@ -27,6 +29,8 @@ pub fn Game.begin(edit self) -> Text {
 
 pub fn Game.respond(edit self, line: Str) -> Text {
   require not @is_over()
+
+  claim if @is_over() { screen.reveal_reserves called } else { screen.reveal_reserves never called }
 
   command = commands.parse(line, @duel.floor.sequence) catch e { return screen.mistake(e) }
   var lines = List<Text>()
@@ -62,4 +66,5 @@ fn Game.advance(edit self, edit lines: List<Text>) {
   }
 
   lines.push(screen.outcome(@duel.floor))
+  lines.push(screen.reveal_reserves(@duel.player, @duel.computer))
 }

@@ -54,3 +54,32 @@ test "a line either makes a move or leaves the duel alone" (seed: u32, input: Li
     expect game.is_over() or game.duel.floor.turn is :player
   }
 }
+
+test "the player sees the rival's estimate and suspicion" {
+  var game = begun()
+  expect game.respond("1 tap").contains("""
+      You have                          33      39      15
+      Your rival thinks you have      5-42    8-45    8-45
+      Your rival may have             8-45    6-43    8-45
+      Your rival is eyeing your back.
+
+    """)
+}
+
+test "the finish reveals both dancers' reserves, and whether a bluff worked" {
+  var game = begun()
+  _ = game.respond("1 tap")
+  expect game.respond("quit") == """
+
+    === You leave the duel unfinished: you 0, rival 0 ===
+                                      legs    back   hands
+      You began with                    36      39      15
+      You end with                      33      39      15
+      Your rival thought you had      5-42    8-45    8-45
+      Your rival began with             37      40      13
+      Your rival ends with              37      38      13
+
+    Your weak spot was your hands, but your rival took it for your back.
+    Your rival's weak spot was the hands.
+    """
+}

@@ -1,10 +1,13 @@
 // Everything that the player reads. Each function returns whole lines, and prints nothing.
 import ./answers
 import ./commands { Mistake }
+import ./dancer { Dancer }
 import ./deals
 import ./duel { Floor, Move, Refusal, Side, rounds_to_win }
+import ./estimate
 import ./reserves { Muscle, Reserves }
-import ./steps { Step }
+import ./steps { Danced, Step }
+import ./suspicion { Suspicion }
 import ./view { View }
 
 pub fn welcome() -> Text {
@@ -70,6 +73,13 @@ fn reserves_row(label: Str, reserves: Reserves) -> Text {
   row(label, muscle => "{reserves.in_muscle(muscle)}")
 }
 
+fn estimate_row(label: Str, shown: [Danced]) -> Text {
+  row(label, muscle => {
+    range = estimate.range(shown, muscle)
+    if range.least == range.most { "{range.least}" } else { "{range.least}-{range.most}" }
+  })
+}
+
 fn score(floor: Floor) -> Text {
   "you {floor.rounds_won(:player)}, rival {floor.rounds_won(:computer)}"
 }
@@ -115,7 +125,18 @@ fn answer_text(asked: [Step], answer: [Step]) -> Text {
 
 pub fn prompt(view: View) -> Text {
   request = if view.floor.stage is :answering { ask_for_answer(view) } else { ask_for_step(view) }
-  "\n{heading_row()}\n{reserves_row("You have", view.left)}\n\n{request}"
+  var lines: List<Text> = [
+    "",
+    heading_row(),
+    reserves_row("You have", view.left),
+    estimate_row("Your rival thinks you have", view.shown),
+    estimate_row("Your rival may have", view.other_shown),
+  ]
+  if Suspicion(view.shown).weak_spot() is some(muscle) {
+    lines.push("  Your rival is eyeing your {muscle.name}.")
+  }
+
+  (lines + ["", request]).join("\n")
 }
 
 fn ask_for_answer(view: View) -> Text {
@@ -177,4 +198,26 @@ pub fn outcome(floor: Floor) -> Text {
   }
 
   "\n=== {verdict}: {score(floor)} ==="
+}
+
+// This is the only text that's made from the computer's reserves.
+pub fn reveal_reserves(player: Dancer, computer: Dancer) -> Text {
+  weak_spot = player.dealt.weakest()
+  reading = match Suspicion(player.shown).weak_spot() {
+    none => "and your rival never found it"
+    some(guess) if guess == weak_spot => "and your rival found it"
+    some(guess) => "but your rival took it for your {guess.name}"
+  }
+
+  [
+    heading_row(),
+    reserves_row("You began with", player.dealt),
+    reserves_row("You end with", player.left),
+    estimate_row("Your rival thought you had", player.shown),
+    reserves_row("Your rival began with", computer.dealt),
+    reserves_row("Your rival ends with", computer.left),
+    "",
+    "Your weak spot was your {weak_spot.name}, {reading}.",
+    "Your rival's weak spot was the {computer.dealt.weakest().name}.",
+  ].join("\n")
 }
