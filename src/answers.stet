@@ -29,3 +29,9 @@ pub fn affordable(sequence: [Step], left: Reserves) -> List<Answer> {
 pub fn additions(sequence: [Step], left: Reserves) -> List<Step> {
   Step.all.filter(step => step.can_follow(sequence) and left.covers(step.cost()))
 }
+
+// The affordable answers after which a step can still be added.
+pub fn with_a_step_to_spare(sequence: [Step], left: Reserves) -> List<Answer> {
+  affordable(sequence, left)
+    .filter(answer => not additions(sequence, left.minus(answer.cost)).is_empty())
+}

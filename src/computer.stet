@@ -43,14 +43,13 @@ pub fn take_turn(view: View, effort: Int, edit rng: random.Rng) -> List<Move> us
 }
 
 fn plans_for(view: View) -> List<Plan> {
-  var plans = List<Plan>(), tried = 0
-  options = answers.affordable(view.floor.sequence, view.left)
-  for answer in options.sorted_by(answer => strain(answer.cost, view.left)) {
-    additions = answers.additions(view.floor.sequence, view.left.minus(answer.cost))
-    if additions.is_empty() { continue }
-    for added in additions { plans.push(:dance(answer, added)) }
-    tried += 1
-    if tried == answers_tried { break }
+  sequence = view.floor.sequence
+  var options = answers.with_a_step_to_spare(sequence, view.left), plans = List<Plan>()
+  options.sort_by(answer => strain(answer.cost, view.left))
+  for answer in options.first_items(answers_tried) {
+    for added in answers.additions(sequence, view.left.minus(answer.cost)) {
+      plans.push(:dance(answer, added))
+    }
   }
 
   plans + [Plan.yield]

@@ -1,5 +1,6 @@
 // One sitting: the player's lines go in, and the lines to print come out.
 import random
+import ./answers
 import ./commands
 import ./computer
 import ./deals
@@ -55,16 +56,28 @@ fn Game.play(edit self, move: Move, edit lines: List<Text>) {
 // Plays on until the player has something to decide, or the game is over.
 fn Game.advance(edit self, edit lines: List<Text>) {
   while not @is_over() {
-    if @duel.floor.turn is :player {
-      lines.push(screen.prompt(View(@duel, :player)))
+    view = View(@duel, @duel.floor.turn)
+    if view.side is :computer {
+      for move in computer.take_turn(view, @effort, edit @rng) {
+        @play(move, edit lines) catch _ { panic("the computer only chooses legal moves") }
+      }
+    } else if can_dance(view) {
+      lines.push(screen.prompt(view))
       return
-    }
-
-    for move in computer.take_turn(View(@duel, :computer), @effort, edit @rng) {
-      @play(move, edit lines) catch _ { panic("the computer only chooses legal moves") }
+    } else {
+      lines.push(screen.out_of_strength(view.floor))
+      @play(:yield, edit lines) catch _ { panic("a dancer may always yield") }
     }
   }
 
   lines.push(screen.outcome(@duel.floor))
   lines.push(screen.reveal_reserves(@duel.player, @duel.computer))
+}
+
+fn can_dance(view: View) -> Bool {
+  if view.floor.stage is :answering {
+    not answers.affordable(view.floor.sequence, view.left).is_empty()
+  } else {
+    not answers.additions(view.floor.sequence, view.left).is_empty()
+  }
 }

@@ -83,3 +83,13 @@ test "the finish reveals both dancers' reserves, and whether a bluff worked" {
     Your rival's weak spot was the hands.
     """
 }
+
+test "a player who can't dance yields without being asked" {
+  var game = begun(), reply = ""
+  for line in ["m", "sway", "m", "kick", "m", "leap", "m", "vault", "m", "flip"] {
+    reply = game.respond(line)
+  }
+
+  expect reply.contains("You haven't the strength for any answer.\nYou lower your blades")
+  expect reply.contains("=== Round 3: you 1, rival 1 ===")
+}

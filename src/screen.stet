@@ -147,8 +147,22 @@ fn ask_for_answer(view: View) -> Text {
     lines.push("{"{at + 1}".pad_start(3)}  {priced(asked, asked.cost())}     {choices}")
   }
 
+  if advice(view.floor.sequence, view.left) is some(line) { lines.push(line) }
   lines.push("Your answer? Type `match`, a number and its substitute, or `yield`.")
   lines.join("\n")
+}
+
+// Warns the player when `match` wouldn't get them through the turn.
+fn advice(sequence: [Step], left: Reserves) -> Text? {
+  answer = answers.with_a_step_to_spare(sequence, left).first()
+    else return "No answer would leave you enough for a new step."
+  if answer.steps == sequence { return none }
+  "You need a substitute to get through this turn. One way is `{commands.spell_answer(sequence, answer.steps)}`."
+}
+
+pub fn out_of_strength(floor: Floor) -> Text {
+  what = if floor.stage is :answering { "any answer" } else { "a new step" }
+  "You haven't the strength for {what}."
 }
 
 fn ask_for_step(view: View) -> Text {
