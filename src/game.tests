@@ -93,3 +93,22 @@ test "a player who can't dance yields without being asked" {
   expect reply.contains("You haven't the strength for any answer.\nYou lower your blades")
   expect reply.contains("=== Round 3: you 1, rival 1 ===")
 }
+
+type DealNumber = Int where 0 <= it < 351
+
+// Any deal can pay for any opening step.
+test "the computer's moves don't depend on the player's reserves" (
+  seed: u32,
+  first: DealNumber,
+  second: DealNumber,
+  opening: Step,
+) {
+  computers_deal = Game(seed).duel.computer.dealt
+  replies = [first, second].map(number => {
+    var game = Game { ..Game(seed, 5), duel: Duel(deals.all()[number], computers_deal, :player) }
+    _ = game.respond(opening.name)
+    game.duel.computer.shown
+  })
+
+  expect replies[0] == replies[1]
+}

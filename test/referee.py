@@ -1,0 +1,86 @@
+#!/usr/bin/env python3
+"""Plays the built program, $PROGRAM, a line at a time, and keeps its own books from what's printed."""
+import os
+import random
+import re
+import signal
+import subprocess
+
+MUSCLES = ["legs", "back", "hands"]
+COST = r"(\w+ \d+(?:, \w+ \d+)*)"
+
+
+def amounts(cost):
+    listed = dict(part.split() for part in cost.split(", "))
+    return [int(listed.get(muscle, 0)) for muscle in MUSCLES]
+
+
+def listed_steps():
+    """Maps each step to its difficulty, its cost and its cost as a substitute."""
+    printed = subprocess.run([os.environ["PROGRAM"]], input="steps\n", capture_output=True, text=True)
+    rows = re.findall(rf"^  (\w+) +(\d) +{COST} +{COST}$", printed.stdout, re.MULTILINE)
+    assert len(rows) == 9
+    return {name: (int(level), amounts(cost), amounts(extra)) for name, level, cost, extra in rows}
+
+
+def play(seed, steps):
+    """Types moves at random, legal or not, and returns every line that was printed."""
+    rng, lines = random.Random(seed), []
+    command = [os.environ["PROGRAM"], "--seed", str(seed)]
+    with subprocess.Popen(command, stdin=subprocess.PIPE, stdout=subprocess.PIPE, text=True) as game:
+        reply = None
+        for line in game.stdout:
+            lines.append(line.rstrip("\n"))
+            if line.startswith("Your answer?"):
+                reply = lambda: rng.choice(["match", f"{rng.randint(1, 5)} {rng.choice(list(steps))}"])
+            elif line.startswith("Your new step?"):
+                reply = lambda: rng.choice(list(steps))
+            elif not line.startswith(("That ", "A substitute has", "By now", "The sequence has")):
+                continue
+            print("yield" if rng.random() < 0.04 else reply(), file=game.stdin, flush=True)
+    assert game.returncode == 0
+    return lines
+
+
+def check(lines, steps):
+    def final(label):
+        [line] = [line for line in lines if line.startswith(f"  {label}")]
+        assert lines.index(line) > finish
+        return [int(word) for word in line.split()[-3:]]
+
+    def pay(who, cost):
+        left[who] = [has - takes for has, takes in zip(left[who], cost)]
+        assert min(left[who]) >= 0
+
+    [finish] = [at for at, line in enumerate(lines) if re.match("=== .* wins? the duel", line)]
+    left = {"You": final("You began"), "Your rival": final("Your rival began")}
+    sequence = []
+    for line in lines:
+        if line.startswith("=== Round"):
+            sequence = []
+        elif found := re.match(r"(You|Your rival) adds? (\w+):", line):
+            assert steps[found[2]][0] >= min(1 + len(sequence) // 2, 3)
+            pay(found[1], steps[found[2]][1])
+            sequence.append(found[2])
+        elif found := re.match(r"(You|Your rival) answers?: (.*)\.$", line):
+            answer = [part.split()[0] for part in found[2].split(", ")]
+            assert len(answer) == len(sequence)
+            for asked, given in zip(sequence, answer):
+                assert steps[given][0] == steps[asked][0]
+                pay(found[1], steps[given][1 if given == asked else 2])
+            sequence = answer
+        elif line.startswith("  You have"):
+            assert [int(word) for word in line.split()[-3:]] == left["You"]
+        elif found := re.match(r"  Your rival (thinks|thought|may)", line):
+            truth = left["Your rival" if found[1] == "may" else "You"]
+            for cell, amount in zip(line.split()[-3:], truth):
+                ends = cell.split("-")
+                assert int(ends[0]) <= amount <= int(ends[-1])
+    assert left == {"You": final("You end"), "Your rival": final("Your rival ends")}
+
+
+signal.alarm(300)  # A prompt that's never flushed would leave both sides waiting.
+steps = listed_steps()
+for seed in range(60):
+    print("seed", seed)
+    check(play(seed, steps), steps)
