@@ -55,6 +55,10 @@ fn Game.play(edit self, move: Move, edit lines: List<Text>) {
 
 // Plays on until the player has something to decide, or the game is over.
 fn Game.advance(edit self, edit lines: List<Text>) {
+  // Neither dancer is handed the other's view.
+  claim before computer.take_turn(seen, _, _) { seen.side is :computer }
+  claim before screen.prompt(seen) { seen.side is :player }
+
   while not @is_over() {
     view = View(@duel, @duel.floor.turn)
     if view.side is :computer {

@@ -13,6 +13,7 @@ pub data View {
 }
 
 pub fn View.new(duel: Duel, side: Side) -> View {
+  claim result.side == side
   claim result.left == duel.dancer(side).left and result.shown == duel.dancer(side).shown
   claim result.other_shown == duel.dancer(side.other()).shown
 
