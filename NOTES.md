@@ -22,3 +22,13 @@
    nothing of mine but those.
 6. I don't see the computer's reserves until the finish, and then I see both dancers' true ones.
 7. A move that's refused or mistyped costs me nothing, and it's still my turn.
+
+## Other rules
+
+- The seed decides both deals and who opens the first round. It's printed only at the end.
+- A player who has no move left but to yield does so without being asked.
+- Quitting, or the end of the input, counts as the finish: it reveals the reserves and exits with 0.
+- The weak spot is the muscle that was dealt the least, even if another has less left.
+- The computer's suspicion is shown once one muscle is at least 55% likely to be the weak spot.
+- The player sees the same kind of estimate of the computer's reserves, but no guess at its weak spot.
+- Commands ignore case, and a first letter will do for any word but `steps`.
