@@ -20,10 +20,6 @@ pub fn all() -> List<Deal> {
 
   var deals = List<Deal>()
   for legs in weak_least..strong_most + 1 {
-    invariant every deal: Deal {
-      if deal.legs < legs { deals.has(deal) }
-    }
-
     for back in weak_least..strong_most + 1 {
       invariant every deal: Deal {
         if deal.legs < legs or (deal.legs == legs and deal.back < back) { deals.has(deal) }
