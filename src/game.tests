@@ -1,3 +1,5 @@
+import ./duel { Floor, Stage }
+import ./reserves { Reserves }
 import ./steps { Step }
 
 // In this duel the rival opens, and the player has legs 36, back 39 and hands 15.
@@ -111,4 +113,17 @@ test "the computer's moves don't depend on the player's reserves" (
   })
 
   expect replies[0] == replies[1]
+}
+
+test "a player is asked for as long as any step can be paid for" {
+  for (stage, left, expected) in [
+    (Stage.answering, Reserves { legs: 2, back: 2 }, true),
+    (Stage.answering, Reserves { hands: 6 }, true),
+    (Stage.answering, Reserves { legs: 1, back: 1, hands: 5 }, false),
+    (Stage.adding, Reserves { back: 3, hands: 1 }, true),
+    (Stage.adding, Reserves { legs: 2, back: 2, hands: 2 }, false),
+  ] {
+    floor = Floor { turn: :player, stage, sequence: [:tap, :sway] }
+    expect can_dance(View { side: :player, left, shown: [], other_shown: [], floor }) == expected
+  }
 }
