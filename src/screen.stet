@@ -74,6 +74,8 @@ fn reserves_row(label: Str, reserves: Reserves) -> Text {
 }
 
 fn estimate_row(label: Str, shown: [Danced]) -> Text {
+  proved require estimate.is_possible(shown)
+
   row(label, muscle => {
     range = estimate.range(shown, muscle)
     if range.least == range.most { "{range.least}" } else { "{range.least}-{range.most}" }
@@ -124,6 +126,8 @@ fn answer_text(asked: [Step], answer: [Step]) -> Text {
 }
 
 pub fn prompt(view: View) -> Text {
+  proved require estimate.is_possible(view.shown) and estimate.is_possible(view.other_shown)
+
   request = if view.floor.stage is :answering { ask_for_answer(view) } else { ask_for_step(view) }
   var lines: List<Text> = [
     "",

@@ -68,6 +68,16 @@ pub spec fn listed_total(steps: [Danced], muscle: Muscle) -> Int {
   steps.sum(danced => listed_amount(danced, muscle))
 }
 
+pub spec fn left_after(reserves: Reserves, steps: [Danced], muscle: Muscle) -> Int {
+  reserves.in_muscle(muscle) - listed_total(steps, muscle)
+}
+
+pub spec fn can_pay(reserves: Reserves, steps: [Danced]) -> Bool {
+  listed_total(steps, :legs) <= reserves.legs
+    and listed_total(steps, :back) <= reserves.back
+    and listed_total(steps, :hands) <= reserves.hands
+}
+
 pub fn cost_of(steps: [Danced]) -> Reserves {
   claim result.legs == listed_total(steps, :legs)
   claim result.back == listed_total(steps, :back)
