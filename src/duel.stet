@@ -1,6 +1,7 @@
 // The rules of a duel. The player's moves and the computer's all go through `Duel.play`.
 import ./dancer { Dancer, TooTired }
 import ./deals { Deal }
+import ./rules
 import ./steps { Danced, Step, least_difficulty }
 
 pub const rounds_to_win = 2
@@ -8,6 +9,8 @@ pub const rounds_to_win = 2
 pub type Side = player | computer
 
 pub fn Side.other(self) -> Side {
+  claim result != self
+
   if self is :player { :computer } else { :player }
 }
 
@@ -38,12 +41,24 @@ pub type Duel {
   pub readonly computer: Dancer,
   pub readonly floor: Floor,
 }
+  // The duel is over just when somebody has won it, which takes three rounds at most.
+  claim (@floor.stage is :finished)
+    == (rules.has_won(@floor, :player) or rules.has_won(@floor, :computer))
+  claim @floor.round_winners.size <= 3
+  // Nobody is asked to answer nothing.
+  claim if @floor.stage is :answering { not @floor.sequence.is_empty() }
 
 pub fn Duel.new(player: Deal, computer: Deal, opener: Side) -> Duel {
+  claim result.player.dealt == player and result.player.shown.is_empty()
+  claim result.computer.dealt == computer and result.computer.shown.is_empty()
+  claim result.floor == Floor { turn: opener, stage: :adding, sequence: [], round_winners: [] }
+
   Duel { player: Dancer.new(player), computer: Dancer.new(computer), floor: Floor { turn: opener } }
 }
 
 pub fn Duel.dancer(self, side: Side) -> read Dancer {
+  claim if side is :computer { identical(result, @computer) } else { identical(result, @player) }
+
   if side is :player { @player } else { @computer }
 }
 
@@ -73,6 +88,12 @@ pub fn Duel.play(edit self, move: Move) {
   spec mover = old @floor.turn
   spec asked = old @floor.sequence
   spec earlier = (old self).dancer(mover).shown
+
+  // A move is accepted just when it's legal and the mover can pay for it.
+  claim succeeds == rules.allows(move, old @floor, (old self).dancer(mover).left)
+  claim if succeeds { rules.leads_to(move, old @floor, @floor) }
+  claim never panics
+  claim terminates
 
   claim if fails { identical(self, old self) }
   claim identical(@dancer(mover.other()), (old self).dancer(mover.other()))
@@ -108,6 +129,8 @@ pub fn Duel.play(edit self, move: Move) {
 }
 
 fn Duel.answer(edit self, answer: [Step]) {
+  proved require @floor.stage is :answering
+
   sequence = @floor.sequence
   if answer.size != sequence.size { fail Refusal.wrong_length(sequence.size) }
   for at, given in answer {
@@ -120,6 +143,8 @@ fn Duel.answer(edit self, answer: [Step]) {
 }
 
 fn Duel.add(edit self, step: Step) {
+  proved require @floor.stage is :adding
+
   if not step.can_follow(@floor.sequence) {
     fail Refusal.too_easy(least_difficulty(@floor.sequence.size))
   }
@@ -137,6 +162,8 @@ fn Duel.perform(edit self, steps: [Danced]) {
 
 // The dancer who yields keeps the turn, and so opens the next round.
 fn Duel.yield_round(edit self) {
+  proved require @floor.stage is not :finished
+
   winner = @floor.turn.other()
   @floor.round_winners.push(winner)
   @floor.sequence.clear()

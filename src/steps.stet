@@ -40,6 +40,11 @@ pub proof fn substitution_costs_more(asked: Step, substitute: Step) {
   require substitute.answers(asked)
 
   claim substitute.cost_as_substitute().total() > asked.cost().total()
+
+  // The same goes for what a dancer is really charged.
+  claim if substitute != asked {
+    cost_of([substitute.in_answer_to(asked)]).total() > cost_of([asked.in_answer_to(asked)]).total()
+  }
 }
 
 // Why a step was danced.
