@@ -1,8 +1,9 @@
 // The rules of a duel. The player's moves and the computer's all go through `Duel.play`.
 import ./dancer { Dancer, TooTired }
 import ./deals { Deal }
+import ./reserves { Reserves }
 import ./rules
-import ./steps { Danced, Step, least_difficulty }
+import ./steps { Danced, Step, cost_of, least_difficulty }
 
 pub const rounds_to_win = 2
 
@@ -36,10 +37,14 @@ pub data Floor {
 
 pub fn Floor.rounds_won(self, side: Side) -> Int { @round_winners.count(winner => winner == side) }
 
+// One move as the audience saw it, with the floor before and after.
+pub data Played { move: Move, was: Floor, now: Floor }
+
 pub type Duel {
   pub readonly player: Dancer,
   pub readonly computer: Dancer,
   pub readonly floor: Floor,
+  pub readonly history: List<Played> = [],
 }
   // The duel is over just when somebody has won it, which takes three rounds at most.
   claim (@floor.stage is :finished)
@@ -47,11 +52,14 @@ pub type Duel {
   claim @floor.round_winners.size <= 3
   // Nobody is asked to answer nothing.
   claim if @floor.stage is :answering { not @floor.sequence.is_empty() }
+  // Every move spends a step or a round, so a duel can't go on forever.
+  claim @history.size <= @player.shown.size + @computer.shown.size + @floor.round_winners.size
 
 pub fn Duel.new(player: Deal, computer: Deal, opener: Side) -> Duel {
   claim result.player.dealt == player and result.player.shown.is_empty()
   claim result.computer.dealt == computer and result.computer.shown.is_empty()
   claim result.floor == Floor { turn: opener, stage: :adding, sequence: [], round_winners: [] }
+  claim result.history.is_empty()
 
   Duel { player: Dancer.new(player), computer: Dancer.new(computer), floor: Floor { turn: opener } }
 }
@@ -67,6 +75,7 @@ pub fn as_danced(sequence: [Step], answer: [Step]) -> List<Danced> {
   require answer.size == sequence.size
 
   claim is_record_of(result, sequence, answer)
+  claim result == rules.answer_steps(sequence, answer)
 
   List.filled_by(answer.size, at => answer[at].in_answer_to(sequence[at]))
 }
@@ -92,6 +101,10 @@ pub fn Duel.play(edit self, move: Move) {
   // A move is accepted just when it's legal and the mover can pay for it.
   claim succeeds == rules.allows(move, old @floor, (old self).dancer(mover).left)
   claim if succeeds { rules.leads_to(move, old @floor, @floor) }
+  claim if succeeds {
+    @history == old @history + [Played { move, was: old @floor, now: @floor }]
+  }
+
   claim never panics
   claim terminates
 
@@ -117,37 +130,62 @@ pub fn Duel.play(edit self, move: Move) {
       and every at in 0..asked.size { answer[at].difficulty == asked[at].difficulty }
   }
 
+  // The reason for a refusal owes nothing to the other dancer's reserves.
+  claim if fails reason {
+    refusal(move, old @floor, (old self).dancer(mover).left) == reason
+  }
+
   // Nobody is ever stuck.
   claim if move is :yield and (old @floor.stage) is not :finished { succeeds }
 
-  match (@floor.stage, move) {
-    (:answering, :answer(answer)) => @answer(answer)
-    (:adding, :add(step)) => @add(step)
-    (:answering | :adding, :yield) => @yield_round()
-    else => fail Refusal.wrong_stage
+  if refusal(move, @floor, @dancer(@floor.turn).left) is some(reason) { fail reason }
+  was = @floor
+  match move {
+    :answer(answer) => @answer(answer)
+    :add(step) => @add(step)
+    :yield => @yield_round()
   }
+
+  @history.push(Played { move, was, now: @floor })
+}
+
+// Why a dancer who has this much left can't make a move, or none if they can.
+pub fn refusal(move: Move, floor: Floor, left: Reserves) -> Refusal? {
+  claim (result is none) == rules.allows(move, floor, left)
+
+  sequence = floor.sequence
+  match (floor.stage, move) {
+    (:answering, :answer(answer)) => {
+      if answer.size != sequence.size { return :wrong_length(sequence.size) }
+      for at, given in answer {
+        if not given.answers(sequence[at]) { return :wrong_difficulty(sequence[at], given) }
+      }
+
+      shortfall(as_danced(sequence, answer), left)
+    }
+    (:adding, :add(step)) if not step.can_follow(sequence) =>
+      :too_easy(least_difficulty(sequence.size))
+    (:adding, :add(step)) => shortfall([Danced { step, role: :added }], left)
+    (:answering | :adding, :yield) => none
+    else => :wrong_stage
+  }
+}
+
+fn shortfall(steps: [Danced], left: Reserves) -> Refusal? {
+  cost = cost_of(steps)
+  if left.covers(cost) { none } else { :too_tired(TooTired { cost, left }) }
 }
 
 fn Duel.answer(edit self, answer: [Step]) {
   proved require @floor.stage is :answering
 
-  sequence = @floor.sequence
-  if answer.size != sequence.size { fail Refusal.wrong_length(sequence.size) }
-  for at, given in answer {
-    if not given.answers(sequence[at]) { fail Refusal.wrong_difficulty(sequence[at], given) }
-  }
-
-  @perform(as_danced(sequence, answer))
+  @perform(as_danced(@floor.sequence, answer))
   @floor.sequence = answer
   @floor.stage = :adding
 }
 
 fn Duel.add(edit self, step: Step) {
   proved require @floor.stage is :adding
-
-  if not step.can_follow(@floor.sequence) {
-    fail Refusal.too_easy(least_difficulty(@floor.sequence.size))
-  }
 
   @perform([Danced { step, role: :added }])
   @floor.sequence.push(step)
@@ -157,7 +195,7 @@ fn Duel.add(edit self, step: Step) {
 
 fn Duel.perform(edit self, steps: [Danced]) {
   edit dancer = if @floor.turn is :player { @player } else { @computer }
-  dancer.perform(steps) catch e { fail Refusal.too_tired(e) }
+  dancer.perform(steps) catch _ { panic("a move that can't be paid for is refused") }
 }
 
 // The dancer who yields keeps the turn, and so opens the next round.

@@ -1,10 +1,12 @@
 // One sitting: the player's lines go in, and the lines to print come out.
+part secrecy
+
 import random
 import ./answers
 import ./commands
 import ./computer
 import ./deals
-import ./duel { Duel, Move, Side }
+import ./duel { Duel, Side }
 import ./screen
 import ./view { View }
 
@@ -20,7 +22,10 @@ pub fn Game.new(seed: u32, effort: Int = computer.full_effort) -> Game {
 
 pub fn Game.is_over(self) -> Bool { @has_quit or @duel.floor.stage is :finished }
 
+pub fn Game.awaits_player(self) -> Bool { not @is_over() and @duel.floor.turn is :player }
+
 pub fn Game.begin(edit self) -> Text {
+  claim @is_over() or @awaits_player()
   claim if @is_over() { screen.reveal_reserves called } else { screen.reveal_reserves never called }
 
   var lines: List<Text> = [screen.welcome(), screen.round_heading(@duel.floor)]
@@ -29,14 +34,20 @@ pub fn Game.begin(edit self) -> Text {
 }
 
 pub fn Game.respond(edit self, line: Str) -> Text {
-  require not @is_over()
+  // On the computer's turn, a line would move for it, and a refusal would name its reserves.
+  require @awaits_player()
+  proved require @awaits_player()
 
+  claim @is_over() or @awaits_player()
   claim if @is_over() { screen.reveal_reserves called } else { screen.reveal_reserves never called }
 
   command = commands.parse(line, @duel.floor.sequence) catch e { return screen.mistake(e) }
   var lines = List<Text>()
   match command {
-    :move(move) => @play(move, edit lines) catch e { return screen.refusal(e, @duel.floor) }
+    :move(move) => {
+      @duel.play(move) catch e { return screen.refusal(e, @duel.floor) }
+      lines.push(screen.narrate(@duel.history[@duel.history.size - 1]))
+    }
     :list_steps => lines.push(screen.step_list())
     :help => lines.push(screen.help())
     :quit => @has_quit = true
@@ -46,36 +57,42 @@ pub fn Game.respond(edit self, line: Str) -> Text {
   lines.join("\n")
 }
 
-fn Game.play(edit self, move: Move, edit lines: List<Text>) {
-  before = @duel.floor
-  @duel.play(move)
-  lines.push(screen.narrate(before.turn, move, before.sequence))
-  if move is :yield and not @is_over() { lines.push(screen.round_heading(@duel.floor)) }
-}
-
-// Plays on until the player has something to decide, or the game is over.
+// Plays on, and then tells what happened and what comes next.
 fn Game.advance(edit self, edit lines: List<Text>) {
   // Neither dancer is handed the other's view.
   claim before computer.take_turn(seen, _, _) { seen.side is :computer }
   claim before screen.prompt(seen) { seen.side is :player }
+  claim @is_over() or @awaits_player()
+  claim if @is_over() { screen.reveal_reserves called } else { screen.reveal_reserves never called }
+
+  told = @duel.history.size
+  @play_on()
+  lines.append(screen.narrate_untyped(@duel.history[told..]))
+  if @is_over() {
+    lines.push(screen.outcome(@duel.floor))
+    lines.push(screen.reveal_reserves(@duel.player, @duel.computer))
+  } else {
+    lines.push(screen.prompt(View(@duel, :player)))
+  }
+}
+
+// Plays until the player has something to decide, or the game is over.
+fn Game.play_on(edit self) {
+  claim @is_over() or @awaits_player()
+  claim (old @duel.history).is_prefix_of(@duel.history)
 
   while not @is_over() {
     view = View(@duel, @duel.floor.turn)
     if view.side is :computer {
       for move in computer.take_turn(view, @effort, edit @rng) {
-        @play(move, edit lines) catch _ { panic("the computer only chooses legal moves") }
+        @duel.play(move) catch _ { panic("the computer only chooses legal moves") }
       }
     } else if can_dance(view) {
-      lines.push(screen.prompt(view))
       return
     } else {
-      lines.push(screen.out_of_strength(view.floor))
-      @play(:yield, edit lines) catch _ { panic("a dancer may always yield") }
+      @duel.play(:yield) catch _ { panic("a dancer may always yield") }
     }
   }
-
-  lines.push(screen.outcome(@duel.floor))
-  lines.push(screen.reveal_reserves(@duel.player, @duel.computer))
 }
 
 fn can_dance(view: View) -> Bool {

@@ -1,4 +1,5 @@
 import ./duel { Floor, Stage }
+import ./estimate
 import ./reserves { Reserves }
 import ./steps { Step }
 
@@ -125,5 +126,47 @@ test "a player is asked for as long as any step can be paid for" {
   ] {
     floor = Floor { turn: :player, stage, sequence: [:tap, :sway] }
     expect can_dance(View { side: :player, left, shown: [], other_shown: [], floor }) == expected
+  }
+}
+
+// The same duel, had one dancer been dealt something else that pays for their steps.
+fn redealt(duel: Duel, side: Side, edit rng: random.Rng) -> Duel {
+  deal = rng.choice(estimate.possible_deals(duel.dancer(side).shown)) else panic("no deal fits")
+  opener = duel.history.first()?.was.turn else duel.floor.turn
+  var again = match side {
+    :player => Duel(deal, duel.computer.dealt, opener)
+    :computer => Duel(duel.player.dealt, deal, opener)
+  }
+
+  for played in duel.history { again.play(played.move) }
+  again
+}
+
+// Dances on for as long as it can, so that the late rounds are reached.
+fn legal_line(duel: Duel, edit rng: random.Rng) -> Text {
+  (sequence, left) = (duel.floor.sequence, duel.player.left)
+  lines: List<Text> = if duel.floor.stage is :answering {
+    answers.affordable(sequence, left).map(answer => commands.spell_answer(sequence, answer.steps))
+  } else {
+    answers.additions(sequence, left).map(step => "{step.name}")
+  }
+
+  rng.choice(lines.first_items(3)) else panic("a player who's asked can dance")
+}
+
+test "no reply before the finish depends on the computer's reserves" {
+  seed = each(0..12)
+  var game = Game(u32(seed), 2), rng = random.new(seed)
+  _ = game.begin()
+  while not game.is_over() {
+    for line in ["help", "steps", "?!", "match", "1 leap", "vault", "tap", "yield"] {
+      var real = copy game, other = Game { ..game, duel: redealt(game.duel, :computer, edit rng) }
+      replies = (real.respond(line), other.respond(line))
+      if real.duel.history == other.duel.history and not real.is_over() {
+        expect replies.0 == replies.1
+      }
+    }
+
+    _ = game.respond(legal_line(game.duel, edit rng))
   }
 }

@@ -41,7 +41,7 @@ pub spec fn is_legal(move: Move, floor: Floor) -> Bool {
 }
 
 pub spec fn allows(move: Move, floor: Floor, left: Reserves) -> Bool {
-  is_legal(move, floor) and can_pay(left, steps_of(move, floor.sequence))
+  is_legal(move, floor) and (move is :yield or can_pay(left, steps_of(move, floor.sequence)))
 }
 
 pub spec fn has_won(floor: Floor, side: Side) -> Bool { floor.round_winners.count_of(side) >= 2 }

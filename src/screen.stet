@@ -3,7 +3,7 @@ import ./answers
 import ./commands { Mistake }
 import ./dancer { Dancer }
 import ./deals
-import ./duel { Floor, Move, Refusal, Side, rounds_to_win }
+import ./duel { Floor, Move, Played, Refusal, Side, rounds_to_win }
 import ./estimate
 import ./reserves { Muscle, Reserves }
 import ./steps { Danced, Step }
@@ -102,8 +102,21 @@ table description(step: Step) -> Str {
   :vault => "over on one hand, while the other keeps ringing"
 }
 
-// Tells of a move that was made in answer to this sequence.
-pub fn narrate(side: Side, move: Move, asked: [Step]) -> Text {
+pub fn narrate(played: Played) -> Text {
+  told = move_text(played.was.turn, played.move, played.was.sequence)
+  opens_round = played.move is :yield and played.now.stage is not :finished
+  if opens_round { "{told}\n{round_heading(played.now)}" } else { told }
+}
+
+// Tells of moves that weren't typed. Any of the player's among them is a yield that was forced.
+pub fn narrate_untyped(moves: [Played]) -> List<Text> {
+  moves.map(played => match played.was.turn {
+    :computer => narrate(played)
+    :player => "{out_of_strength(played.was)}\n{narrate(played)}"
+  })
+}
+
+fn move_text(side: Side, move: Move, asked: [Step]) -> Text {
   match (side, move) {
     (:player, :answer(answer)) => "You answer: {answer_text(asked, answer)}."
     (:computer, :answer(answer)) => "Your rival answers: {answer_text(asked, answer)}."
@@ -164,7 +177,7 @@ fn advice(sequence: [Step], left: Reserves) -> Text? {
   "You need a substitute to get through this turn. One way is `{commands.spell_answer(sequence, answer.steps)}`."
 }
 
-pub fn out_of_strength(floor: Floor) -> Text {
+fn out_of_strength(floor: Floor) -> Text {
   what = if floor.stage is :answering { "any answer" } else { "a new step" }
   "You haven't the strength for {what}."
 }

@@ -1,0 +1,33 @@
+// Proves that nothing the player reads before the finish depends on the computer's reserves, or on
+// the seed that dealt them, except by way of the moves that it makes. Nothing has to call these.
+part of game
+
+// The two games may differ in the computer's deal and reserves, and in its generator.
+fn look_alike(a: Game, b: Game) -> Bool {
+  a.duel.player == b.duel.player
+    and a.duel.computer.shown == b.duel.computer.shown
+    and a.duel.floor == b.duel.floor
+    and a.duel.history == b.duel.history
+}
+
+fn read_alike(a: Game, text_a: Str, b: Game, text_b: Str) -> Bool {
+  a.is_over() == b.is_over() and (a.is_over() or text_a == text_b)
+}
+
+pub fn opening_keeps_the_secret(edit a: Game, edit b: Game) -> Bool fails nothing {
+  claim result
+
+  if a.is_over() or b.is_over() or not look_alike(a, b) { return true }
+  text_a = a.begin()
+  text_b = b.begin()
+  not look_alike(a, b) or read_alike(a, text_a, b, text_b)
+}
+
+pub fn reply_keeps_the_secret(edit a: Game, edit b: Game, line: Str) -> Bool fails nothing {
+  claim result
+
+  if not (a.awaits_player() and b.awaits_player() and look_alike(a, b)) { return true }
+  text_a = a.respond(line)
+  text_b = b.respond(line)
+  not look_alike(a, b) or read_alike(a, text_a, b, text_b)
+}
