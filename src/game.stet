@@ -5,30 +5,36 @@ import random
 import ./answers
 import ./commands
 import ./computer
+import ./contest { Contest }
 import ./deals
 import ./duel { Duel, Side }
 import ./screen
 import ./view { View }
 
-pub type Game { duel: Duel, rng: random.Rng, effort: Int, has_quit: Bool = false }
+pub type Game { contest: Contest, has_quit: Bool = false }
+  // A new contest could bring a new generator, chosen by peeking.
+  claim every method { Contest.new never called }
 
 pub fn Game.new(seed: u32, effort: Int = computer.full_effort) -> Game {
   // The computer gets a generator of its own, and never the one that dealt the reserves.
+  claim result.contest.effort == effort and identical(result.contest.rng, random.stream(seed, 1))
+  claim result.contest.duel.history.is_empty() and not result.is_over()
+
   var dealer = random.stream(seed, 0)
   opener: Side = if dealer.below(2) == 0 { :player } else { :computer }
   duel = Duel(deals.draw(edit dealer), deals.draw(edit dealer), opener)
-  Game { duel, rng: random.stream(seed, 1), effort }
+  Game { contest: Contest(duel, effort, random.stream(seed, 1)) }
 }
 
-pub fn Game.is_over(self) -> Bool { @has_quit or @duel.floor.stage is :finished }
+pub fn Game.is_over(self) -> Bool { @has_quit or @contest.duel.floor.stage is :finished }
 
-pub fn Game.awaits_player(self) -> Bool { not @is_over() and @duel.floor.turn is :player }
+pub fn Game.awaits_player(self) -> Bool { not @is_over() and @contest.duel.floor.turn is :player }
 
 pub fn Game.begin(edit self) -> Text {
   claim @is_over() or @awaits_player()
   claim if @is_over() { screen.reveal_reserves called } else { screen.reveal_reserves never called }
 
-  var lines: List<Text> = [screen.welcome(), screen.round_heading(@duel.floor)]
+  var lines: List<Text> = [screen.welcome(), screen.round_heading(@contest.duel.floor)]
   @advance(edit lines)
   lines.join("\n")
 }
@@ -41,12 +47,12 @@ pub fn Game.respond(edit self, line: Str) -> Text {
   claim @is_over() or @awaits_player()
   claim if @is_over() { screen.reveal_reserves called } else { screen.reveal_reserves never called }
 
-  command = commands.parse(line, @duel.floor.sequence) catch e { return screen.mistake(e) }
+  command = commands.parse(line, @contest.duel.floor.sequence) catch e { return screen.mistake(e) }
   var lines = List<Text>()
   match command {
     :move(move) => {
-      @duel.play(move) catch e { return screen.refusal(e, @duel.floor) }
-      lines.push(screen.narrate(@duel.history[@duel.history.size - 1]))
+      @contest.move_player(move) catch e { return screen.refusal(e, @contest.duel.floor) }
+      lines.push(screen.narrate(@contest.duel.history[@contest.duel.history.size - 1]))
     }
     :list_steps => lines.push(screen.step_list())
     :help => lines.push(screen.help())
@@ -65,32 +71,30 @@ fn Game.advance(edit self, edit lines: List<Text>) {
   claim @is_over() or @awaits_player()
   claim if @is_over() { screen.reveal_reserves called } else { screen.reveal_reserves never called }
 
-  told = @duel.history.size
+  told = @contest.duel.history.size
   @play_on()
-  lines.append(screen.narrate_untyped(@duel.history[told..]))
+  lines.append(screen.narrate_untyped(@contest.duel.history[told..]))
   if @is_over() {
-    lines.push(screen.outcome(@duel.floor))
-    lines.push(screen.reveal_reserves(@duel.player, @duel.computer))
+    lines.push(screen.outcome(@contest.duel.floor))
+    lines.push(screen.reveal_reserves(@contest.duel.player, @contest.duel.computer))
   } else {
-    lines.push(screen.prompt(View(@duel, :player)))
+    lines.push(screen.prompt(View(@contest.duel, :player)))
   }
 }
 
 // Plays until the player has something to decide, or the game is over.
 fn Game.play_on(edit self) {
   claim @is_over() or @awaits_player()
-  claim (old @duel.history).is_prefix_of(@duel.history)
+  claim (old @contest.duel.history).is_prefix_of(@contest.duel.history)
 
   while not @is_over() {
-    view = View(@duel, @duel.floor.turn)
+    view = View(@contest.duel, @contest.duel.floor.turn)
     if view.side is :computer {
-      for move in computer.take_turn(view, @effort, edit @rng) {
-        @duel.play(move) catch _ { panic("the computer only chooses legal moves") }
-      }
+      @contest.take_computers_turn()
     } else if can_dance(view) {
       return
     } else {
-      @duel.play(:yield) catch _ { panic("a dancer may always yield") }
+      @contest.move_player(:yield) catch _ { panic("a dancer may always yield") }
     }
   }
 }

@@ -1,6 +1,6 @@
 import ./duel { Floor, Stage }
 import ./estimate
-import ./reserves { Reserves }
+import ./reserves { Muscle, Reserves }
 import ./steps { Step }
 
 // In this duel the rival opens, and the player has legs 36, back 39 and hands 15.
@@ -20,7 +20,7 @@ test "each mistake is explained, and changes nothing" {
     ("1 leap", "A substitute has to be just as difficult, so leap can't replace sway."),
   ] {
     expect game.respond(line) == message
-    expect game.duel == begun().duel
+    expect game.contest.duel == begun().contest.duel
   }
 }
 
@@ -50,11 +50,11 @@ test "a line either makes a move or leaves the duel alone" (seed: u32, input: Li
   _ = game.begin()
   for typed in input {
     if game.is_over() { break }
-    before = game.duel
+    before = game.contest.duel
     reply = game.respond(typed.line())
     has_moved = ["You answer", "You add", "You lower"].any(start => reply.starts_with(start))
-    expect has_moved == (game.duel != before)
-    expect game.is_over() or game.duel.floor.turn is :player
+    expect has_moved == (game.contest.duel != before)
+    expect game.is_over() or game.contest.duel.floor.turn is :player
   }
 }
 
@@ -97,6 +97,10 @@ test "a player who can't dance yields without being asked" {
   expect reply.contains("=== Round 3: you 1, rival 1 ===")
 }
 
+fn Game.with_duel(self, take duel: Duel) -> Game {
+  Game { contest: Contest(duel, @contest.effort, @contest.rng) }
+}
+
 type DealNumber = Int where 0 <= it < 351
 
 // Any deal can pay for any opening step.
@@ -106,11 +110,11 @@ test "the computer's moves don't depend on the player's reserves" (
   second: DealNumber,
   opening: Step,
 ) {
-  computers_deal = Game(seed).duel.computer.dealt
+  computers_deal = Game(seed).contest.duel.computer.dealt
   replies = [first, second].map(number => {
-    var game = Game { ..Game(seed, 5), duel: Duel(deals.all()[number], computers_deal, :player) }
+    var game = Game(seed, 5).with_duel(Duel(deals.all()[number], computers_deal, :player))
     _ = game.respond(opening.name)
-    game.duel.computer.shown
+    game.contest.duel.computer.shown
   })
 
   expect replies[0] == replies[1]
@@ -160,13 +164,49 @@ test "no reply before the finish depends on the computer's reserves" {
   _ = game.begin()
   while not game.is_over() {
     for line in ["help", "steps", "?!", "match", "1 leap", "vault", "tap", "yield"] {
-      var real = copy game, other = Game { ..game, duel: redealt(game.duel, :computer, edit rng) }
+      var real = copy game, other = game.with_duel(redealt(game.contest.duel, :computer, edit rng))
       replies = (real.respond(line), other.respond(line))
-      if real.duel.history == other.duel.history and not real.is_over() {
+      if real.contest.duel.history == other.contest.duel.history and not real.is_over() {
         expect replies.0 == replies.1
       }
     }
 
-    _ = game.respond(legal_line(game.duel, edit rng))
+    _ = game.respond(legal_line(game.contest.duel, edit rng))
   }
+}
+
+test "in every round, the computer's moves don't depend on the player's reserves" {
+  seed = each(0..40)
+  var game = Game(u32(seed), 3), rng = random.new(seed)
+  _ = game.begin()
+  while not game.is_over() {
+    var other = game.with_duel(redealt(game.contest.duel, :player, edit rng))
+    line = legal_line(game.contest.duel, edit rng)
+    _ = game.respond(line)
+    _ = other.respond(line)
+
+    // The duels may only part where one player can make a move that the other can't.
+    (ours, theirs) = (game.contest.duel.history, other.contest.duel.history)
+    for at, played in ours {
+      if theirs.get(at) != played {
+        expect played.was.turn is :player
+        break
+      }
+    }
+
+    if ours == theirs {
+      expect game.contest.rng.stand_in() == other.contest.rng.stand_in()
+    }
+  }
+}
+
+test "one dancer's weak spot says nothing of the other's, or of who opens" {
+  var counts = Map<(Muscle, Muscle, Side), Int>()
+  for seed in 0..900 {
+    duel = Game(u32(seed)).contest.duel
+    counts.increment((duel.player.dealt.weakest(), duel.computer.dealt.weakest(), duel.floor.turn))
+  }
+
+  // Each of the 18 kinds of duel should come up about 50 times.
+  expect counts.size == 18 and counts.all((_, count) => 25 <= count <= 75)
 }

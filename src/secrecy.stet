@@ -3,11 +3,13 @@
 part of game
 
 // The two games may differ in the computer's deal and reserves, and in its generator.
-fn look_alike(a: Game, b: Game) -> Bool {
-  a.duel.player == b.duel.player
-    and a.duel.computer.shown == b.duel.computer.shown
-    and a.duel.floor == b.duel.floor
-    and a.duel.history == b.duel.history
+fn look_alike(one: Game, other: Game) -> Bool {
+  a = one.contest.duel
+  b = other.contest.duel
+  a.player == b.player
+    and a.computer.shown == b.computer.shown
+    and a.floor == b.floor
+    and a.history == b.history
 }
 
 fn read_alike(a: Game, text_a: Str, b: Game, text_b: Str) -> Bool {

@@ -1,0 +1,72 @@
+// A duel with the computer dancing in it. Only this module can move for the computer, or change
+// what it carries from one turn to the next.
+import random
+import ./computer
+import ./duel { Duel, Move }
+import ./view { View }
+
+pub type Contest { pub readonly duel: Duel, pub readonly effort: Int, pub readonly rng: random.Rng }
+  claim every method { @effort == old @effort }
+  claim every method { (old @duel.history).is_prefix_of(@duel.history) }
+  // The computer makes just the moves that it decides on from its own view. Nothing else moves for
+  // it, or touches its generator.
+  claim every method {
+    earlier = old @duel.history.size
+    if (old @duel.floor.turn) is :computer {
+      if decide(View(old @duel, :computer), old @effort, old @rng) returns decision {
+        identical(@rng, decision.rng)
+          and @duel.history.size == earlier + decision.moves.size
+          and every at, move in decision.moves { @duel.history[earlier + at].move == move }
+      }
+    } else {
+      identical(@rng, old @rng) and @duel.history.size <= earlier + 1
+    }
+  }
+
+pub fn Contest.new(take duel: Duel, effort: Int, take rng: random.Rng) -> Contest {
+  Contest { duel, effort, rng }
+}
+
+pub fn Contest.move_player(edit self, move: Move) {
+  proved require @duel.floor.turn is :player
+
+  @duel.play(move)
+}
+
+pub fn Contest.take_computers_turn(edit self) {
+  proved require @duel.floor.turn is :computer
+
+  decision = decide(View(@duel, :computer), @effort, @rng)
+  @rng = decision.rng
+  for move in decision.moves {
+    @duel.play(move) catch _ { panic("the computer only chooses legal moves") }
+  }
+}
+
+// The moves of a turn, and the generator as choosing them left it.
+data Decision { moves: List<Move>, rng: random.Rng }
+
+fn decide(view: View, effort: Int, take rng: random.Rng) -> Decision {
+  moves = computer.take_turn(view, effort, edit rng)
+  Decision { moves, rng }
+}
+
+// Two contests that differ in the player's deal and reserves get the same turn from the computer,
+// and leave it in the same state of mind. Nothing has to call this.
+pub fn never_peeks(edit a: Contest, edit b: Contest) -> ProofOnly<Bool> fails nothing {
+  proved require a.duel.floor.turn is :computer and a.duel.floor == b.duel.floor
+  proved require a.duel.history == b.duel.history
+  proved require a.duel.computer == b.duel.computer and a.duel.player.shown == b.duel.player.shown
+  proved require a.effort == b.effort and identical(a.rng, b.rng)
+
+  claim result
+
+  a.take_computers_turn()
+  b.take_computers_turn()
+  proof_only(
+    a.effort == b.effort
+      and identical(a.rng, b.rng)
+      and a.duel.history.size == b.duel.history.size
+      and every at, played in a.duel.history { played.move == b.duel.history[at].move },
+  )
+}
