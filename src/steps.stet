@@ -73,6 +73,12 @@ pub spec fn listed_total(steps: [Danced], muscle: Muscle) -> Int {
   steps.sum(danced => listed_amount(danced, muscle))
 }
 
+pub spec fn is_cost_of(cost: Reserves, steps: [Danced]) -> Bool {
+  cost.legs == listed_total(steps, :legs)
+    and cost.back == listed_total(steps, :back)
+    and cost.hands == listed_total(steps, :hands)
+}
+
 pub spec fn left_after(reserves: Reserves, steps: [Danced], muscle: Muscle) -> Int {
   reserves.in_muscle(muscle) - listed_total(steps, muscle)
 }
