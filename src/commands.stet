@@ -7,6 +7,9 @@ pub type Command = move(Move) | list_steps | help | quit
 pub type Mistake = unknown_command | no_such_position | repeated_position
 
 pub fn parse(line: Str, sequence: [Step]) -> Command {
+  claim never panics
+  claim terminates
+
   lower = line.lower_ascii()
   words = lower.words().list()
   match words {
@@ -29,9 +32,9 @@ fn parse_step(word: Str) -> Step {
 fn substitute(sequence: [Step], words: [Str]) -> List<Step> {
   if words.is_empty() or words.size % 2 != 0 { fail Mistake.unknown_command }
   var answer = copy sequence, seen = Set<Int>()
-  for pair in words.chunks(2) {
-    position = pair[0].to_int() else fail Mistake.unknown_command
-    step = parse_step(pair[1])
+  for at in 0..words.size by 2 {
+    position = words[at].to_int() else fail Mistake.unknown_command
+    step = parse_step(words[at + 1])
     if not (1 <= position <= sequence.size) { fail Mistake.no_such_position }
     if seen.has(position) { fail Mistake.repeated_position }
     _ = seen.add(position)

@@ -7,7 +7,9 @@ import ./commands
 import ./computer
 import ./contest { Contest }
 import ./deals
-import ./duel { Duel, Side }
+import ./duel { Duel, Move, Side }
+import ./reserves { Reserves }
+import ./rules
 import ./screen
 import ./view { View }
 
@@ -28,9 +30,19 @@ pub fn Game.new(seed: u32, effort: Int = computer.full_effort) -> Game {
 
 pub fn Game.is_over(self) -> Bool { @has_quit or @contest.duel.floor.stage is :finished }
 
-pub fn Game.awaits_player(self) -> Bool { not @is_over() and @contest.duel.floor.turn is :player }
+// Whether it's the player's turn, and they have something to decide.
+pub spec fn Game.awaits_player(self) -> Bool {
+  duel = @contest.duel
+  not @is_over() and duel.floor.turn is :player and rules.has_a_dance(duel.floor, duel.player.left)
+}
+
+// Whether this is the only move that the player has.
+spec fn is_forced(move: Move, duel: Duel) -> Bool {
+  move is :yield and not rules.has_a_dance(duel.floor, duel.player.left)
+}
 
 pub fn Game.begin(edit self) -> Text {
+  claim before Contest.move_player(contest, move) { is_forced(move, contest.duel) }
   claim @is_over() or @awaits_player()
   claim if @is_over() { screen.reveal_reserves called } else { screen.reveal_reserves never called }
 
@@ -41,11 +53,30 @@ pub fn Game.begin(edit self) -> Text {
 
 pub fn Game.respond(edit self, line: Str) -> Text {
   // On the computer's turn, a line would move for it, and a refusal would name its reserves.
-  require @awaits_player()
+  require not @is_over() and @contest.duel.floor.turn is :player
   proved require @awaits_player()
+
+  spec was = old @contest.duel
 
   claim @is_over() or @awaits_player()
   claim if @is_over() { screen.reveal_reserves called } else { screen.reveal_reserves never called }
+
+  // No move is made for the player but the one typed, or a yield when nothing else is left.
+  claim before Contest.move_player(contest, move) {
+    is_forced(move, contest.duel)
+      or (contest.duel.history.size == was.history.size
+        and commands.parse(line, was.floor.sequence) returns :move(typed)
+        and typed == move)
+  }
+
+  // A move that's allowed is made. Any other line costs nothing, and only `quit` ends the turn.
+  claim if commands.parse(line, was.floor.sequence) returns :move(move)
+      and rules.allows(move, was.floor, was.player.left) {
+    @contest.duel.history.get(was.history.size) is some(played) and played.move == move
+  } else {
+    identical(@contest, old @contest)
+      and @is_over() == (commands.parse(line, was.floor.sequence) returns :quit)
+  }
 
   command = commands.parse(line, @contest.duel.floor.sequence) catch e { return screen.mistake(e) }
   var lines = List<Text>()
@@ -86,8 +117,11 @@ fn Game.advance(edit self, edit lines: List<Text>) {
 fn Game.play_on(edit self) {
   claim @is_over() or @awaits_player()
   claim (old @contest.duel.history).is_prefix_of(@contest.duel.history)
+  claim if (old self).is_over() or (old self).awaits_player() { identical(self, old self) }
 
   while not @is_over() {
+    invariant if (old self).is_over() or (old self).awaits_player() { identical(self, old self) }
+
     view = View(@contest.duel, @contest.duel.floor.turn)
     if view.side is :computer {
       @contest.take_computers_turn()
@@ -100,6 +134,10 @@ fn Game.play_on(edit self) {
 }
 
 fn can_dance(view: View) -> Bool {
+  proved require view.floor.stage is not :finished and view.left.covers(Reserves {})
+
+  claim result == rules.has_a_dance(view.floor, view.left)
+
   if view.floor.stage is :answering {
     not answers.affordable(view.floor.sequence, view.left).is_empty()
   } else {

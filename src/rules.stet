@@ -44,6 +44,12 @@ pub spec fn allows(move: Move, floor: Floor, left: Reserves) -> Bool {
   is_legal(move, floor) and (move is :yield or can_pay(left, steps_of(move, floor.sequence)))
 }
 
+// Whether there's anything to do but yield.
+pub spec fn has_a_dance(floor: Floor, left: Reserves) -> Bool {
+  (any answer: List<Step> { allows(:answer(answer), floor, left) })
+    or any step: Step { allows(:add(step), floor, left) }
+}
+
 pub spec fn has_won(floor: Floor, side: Side) -> Bool { floor.round_winners.count_of(side) >= 2 }
 
 // What a move does to the sequence, the turn and the score.

@@ -26,9 +26,11 @@ pub fn opening_keeps_the_secret(edit a: Game, edit b: Game) -> Bool fails nothin
 }
 
 pub fn reply_keeps_the_secret(edit a: Game, edit b: Game, line: Str) -> Bool fails nothing {
+  proved require a.awaits_player() and b.awaits_player()
+
   claim result
 
-  if not (a.awaits_player() and b.awaits_player() and look_alike(a, b)) { return true }
+  if not look_alike(a, b) { return true }
   text_a = a.respond(line)
   text_b = b.respond(line)
   not look_alike(a, b) or read_alike(a, text_a, b, text_b)
