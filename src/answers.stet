@@ -106,6 +106,8 @@ pub fn additions(sequence: [Step], left: Reserves) -> List<Step> {
 
 // The affordable answers after which a step can still be added.
 pub fn with_a_step_to_spare(sequence: [Step], left: Reserves) -> List<Answer> {
+  claim every answer in result { is_affordable(answer, sequence, left) }
+
   affordable(sequence, left)
     .filter(answer => not additions(sequence, left.minus(answer.cost)).is_empty())
 }

@@ -4,7 +4,8 @@ import ./answers { Answer }
 import ./duel { Move }
 import ./rehearsal { Imagined, Rehearsal, mover_wins, strain }
 import ./reserves { Reserves }
-import ./steps { Step, cost_of }
+import ./rules
+import ./steps { Danced, Step, can_pay, cost_of }
 import ./suspicion { Suspicion }
 import ./view { View }
 
@@ -16,8 +17,31 @@ const answers_tried = 6
 
 type Plan = dance(answer: Answer, added: Step) | yield
 
+spec fn can_add(step: Step, sequence: [Step], left: Reserves, answered: [Danced]) -> Bool {
+  rules.is_hard_enough(step, sequence.size + 1)
+    and can_pay(left, answered + [Danced { step, role: :added }])
+}
+
+spec fn can_answer_and_add(answer: [Step], step: Step, sequence: [Step], left: Reserves) -> Bool {
+  rules.is_answer_to(sequence, answer)
+    and can_add(step, sequence, left, rules.answer_steps(sequence, answer))
+}
+
+// Whether these moves make up a whole turn that the rules allow, and that `left` can pay for.
+pub spec fn is_legal_turn(moves: [Move], sequence: [Step], left: Reserves) -> Bool {
+  match moves {
+    [:yield] => true
+    [:add(step)] => sequence.is_empty() and can_add(step, sequence, left, [])
+    [:answer(answer), :add(step)] =>
+      not sequence.is_empty() and can_answer_and_add(answer, step, sequence, left)
+    else => false
+  }
+}
+
 // Returns the moves of a whole turn. Call it at the start of one.
 pub fn take_turn(view: View, effort: Int, edit rng: random.Rng) -> List<Move> uses nothing {
+  claim is_legal_turn(result, view.floor.sequence, view.left)
+
   suspicion = Suspicion(view.other_shown)
   spent = cost_of(view.other_shown)
   plans = plans_for(view)
@@ -42,12 +66,25 @@ pub fn take_turn(view: View, effort: Int, edit rng: random.Rng) -> List<Move> us
   }
 }
 
+spec fn Plan.is_legal(self, view: View) -> Bool {
+  match self {
+    :dance(answer, added) => can_answer_and_add(answer.steps, added, view.floor.sequence, view.left)
+    :yield => true
+  }
+}
+
 fn plans_for(view: View) -> List<Plan> {
+  claim every plan in result { plan.is_legal(view) }
+
   sequence = view.floor.sequence
   var options = answers.with_a_step_to_spare(sequence, view.left), plans = List<Plan>()
   options.sort_by(answer => strain(answer.cost, view.left))
   for answer in options.first_items(answers_tried) {
+    invariant every plan in plans { plan.is_legal(view) }
+
     for added in answers.additions(sequence, view.left.minus(answer.cost)) {
+      invariant every plan in plans { plan.is_legal(view) }
+
       plans.push(:dance(answer, added))
     }
   }

@@ -2,10 +2,12 @@
 // what it carries from one turn to the next.
 import random
 import ./computer
-import ./duel { Duel, Move }
+import ./duel { Duel, Floor, Move }
+import ./rules
 import ./view { View }
 
 pub type Contest { pub readonly duel: Duel, pub readonly effort: Int, pub readonly rng: random.Rng }
+  claim is_between_computers_turns(@duel.floor)
   claim every method { @effort == old @effort }
   claim every method { (old @duel.history).is_prefix_of(@duel.history) }
   // The computer makes just the moves that it decides on from its own view. Nothing else moves for
@@ -23,7 +25,14 @@ pub type Contest { pub readonly duel: Duel, pub readonly effort: Int, pub readon
     }
   }
 
+// The computer never stops between its answer and its new step.
+pub spec fn is_between_computers_turns(floor: Floor) -> Bool {
+  floor.turn is :player or floor.stage is not :adding or floor.sequence.is_empty()
+}
+
 pub fn Contest.new(take duel: Duel, effort: Int, take rng: random.Rng) -> Contest {
+  proved require is_between_computers_turns(duel.floor)
+
   Contest { duel, effort, rng }
 }
 
@@ -34,11 +43,24 @@ pub fn Contest.move_player(edit self, move: Move) {
 }
 
 pub fn Contest.take_computers_turn(edit self) {
-  proved require @duel.floor.turn is :computer
+  proved require @duel.floor.turn is :computer and @duel.floor.stage is not :finished
+
+  // The computer only tries moves that are accepted, so the panic below can't be reached.
+  claim before Duel.play(now, move) {
+    rules.allows(move, now.floor, now.computer.left) and now.floor.turn is :computer
+  }
 
   decision = decide(View(@duel, :computer), @effort, @rng)
   @rng = decision.rng
-  for move in decision.moves {
+  for at, move in decision.moves {
+    invariant if at == 0 { identical(@duel, old @duel) }
+    invariant if at < decision.moves.size {
+      @duel.floor.turn is :computer
+        and rules.allows(decision.moves[at], @duel.floor, @duel.computer.left)
+    } else {
+      is_between_computers_turns(@duel.floor)
+    }
+
     @duel.play(move) catch _ { panic("the computer only chooses legal moves") }
   }
 }
@@ -47,6 +69,8 @@ pub fn Contest.take_computers_turn(edit self) {
 data Decision { moves: List<Move>, rng: random.Rng }
 
 fn decide(view: View, effort: Int, take rng: random.Rng) -> Decision {
+  claim computer.is_legal_turn(result.moves, view.floor.sequence, view.left)
+
   moves = computer.take_turn(view, effort, edit rng)
   Decision { moves, rng }
 }
@@ -54,12 +78,15 @@ fn decide(view: View, effort: Int, take rng: random.Rng) -> Decision {
 // Two contests that differ in the player's deal and reserves get the same turn from the computer,
 // and leave it in the same state of mind. Nothing has to call this.
 pub fn never_peeks(edit a: Contest, edit b: Contest) -> ProofOnly<Bool> fails nothing {
-  proved require a.duel.floor.turn is :computer and a.duel.floor == b.duel.floor
-  proved require a.duel.history == b.duel.history
+  proved require a.duel.floor.turn is :computer and a.duel.floor.stage is not :finished
+  proved require a.duel.floor == b.duel.floor and a.duel.history == b.duel.history
   proved require a.duel.computer == b.duel.computer and a.duel.player.shown == b.duel.player.shown
   proved require a.effort == b.effort and identical(a.rng, b.rng)
 
   claim result
+
+  // This is all that the computer is given.
+  prove identical(View(a.duel, :computer), View(b.duel, :computer))
 
   a.take_computers_turn()
   b.take_computers_turn()

@@ -3,7 +3,7 @@ import ./dancer { Dancer, TooTired }
 import ./deals { Deal }
 import ./reserves { Reserves }
 import ./rules
-import ./steps { Danced, Step, cost_of, least_difficulty }
+import ./steps { Danced, Step, cost_of, least_difficulty, left_after }
 
 pub const rounds_to_win = 2
 
@@ -122,6 +122,16 @@ pub fn Duel.play(edit self, move: Move) {
       :add(step) => shown == earlier + [Danced { step, role: :added }]
       :yield => shown == earlier
     }
+  }
+
+  // The mover's reserves go down by the listed cost of those steps.
+  claim if succeeds {
+    had = (old self).dancer(mover).left
+    has = @dancer(mover).left
+    steps = rules.steps_of(move, asked)
+    has.legs == left_after(had, steps, :legs)
+      and has.back == left_after(had, steps, :back)
+      and has.hands == left_after(had, steps, :hands)
   }
 
   // Nobody gets through a sequence with easier steps.
