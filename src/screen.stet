@@ -6,7 +6,8 @@ import ./deals
 import ./duel { Floor, Move, Played, Refusal, Side, rounds_to_win }
 import ./estimate
 import ./reserves { Muscle, Reserves }
-import ./steps { Danced, Step }
+import ./rules
+import ./steps { Danced, Step, is_cost_of }
 import ./suspicion { Suspicion }
 import ./view { View }
 
@@ -159,14 +160,24 @@ pub fn prompt(view: View) -> Text {
 fn ask_for_answer(view: View) -> Text {
   var lines: List<Text> = ["     sequence        substitutes     (costs are legs/back/hands)"]
   for at, asked in view.floor.sequence {
-    others = Step.all.filter(step => step != asked and step.answers(asked))
-    choices = others.map(step => priced(step, step.cost_as_substitute())).join("   ")
-    lines.push("{"{at + 1}".pad_start(3)}  {priced(asked, asked.cost())}     {choices}")
+    lines.push("{"{at + 1}".pad_start(3)}  {priced_answers(asked)}")
   }
 
   if advice(view.floor.sequence, view.left) is some(line) { lines.push(line) }
   lines.push("Your answer? Type `match`, a number and its substitute, or `yield`.")
   lines.join("\n")
+}
+
+// A step of the sequence, and then its substitutes.
+fn priced_answers(asked: Step) -> Text {
+  // Each price is what `Duel.play` charges for that step in this place.
+  claim before priced(step, cost) {
+    step.difficulty == asked.difficulty and is_cost_of(cost, [rules.answering(asked, step)])
+  }
+
+  others = Step.all.filter(step => step != asked and step.answers(asked))
+  choices = others.map(step => priced(step, step.cost_as_substitute())).join("   ")
+  "{priced(asked, asked.cost())}     {choices}"
 }
 
 // Warns the player when `match` wouldn't get them through the turn.
@@ -183,6 +194,11 @@ fn out_of_strength(floor: Floor) -> Text {
 }
 
 fn ask_for_step(view: View) -> Text {
+  // Each price is what `Duel.play` charges for adding that step.
+  claim before priced(step, cost) {
+    is_cost_of(cost, rules.steps_of(:add(step), view.floor.sequence))
+  }
+
   choices = answers.additions(view.floor.sequence, view.left)
   var lines = List<Text>()
   for group in choices.chunks_by(step => step.difficulty) {

@@ -12,3 +12,30 @@ test "a refusal names each muscle that falls short" {
   expect refusal(:too_tired(tired), Floor { turn: :player })
     == "That would take 4 from your legs, where you have 3, and 1 from your hands, where you have 0."
 }
+
+test "the list has both costs of every step" {
+  expect step_list() == """
+      step    difficulty   cost                       cost as a substitute
+      tap     1            legs 2                     legs 3
+      sway    1            back 2                     back 3
+      chime   1            hands 2                    hands 3
+      kick    2            legs 3, back 1             legs 5, back 1
+      arch    2            back 3, hands 1            back 5, hands 1
+      ring    2            legs 1, hands 3            legs 1, hands 5
+      leap    3            legs 4, back 1, hands 1    legs 7, back 1, hands 1
+      flip    3            legs 1, back 4, hands 1    legs 1, back 7, hands 1
+      vault   3            legs 1, back 1, hands 4    legs 1, back 1, hands 7
+    """
+}
+
+test "a step of the sequence has its plain price, and its substitutes their dearer ones" {
+  floor = Floor { turn: :player, stage: :answering, sequence: [:tap, :arch, :vault] }
+  left = Reserves { legs: 20, back: 20, hands: 20 }
+  expect ask_for_answer(View { side: :player, left, shown: [], other_shown: [], floor }) == """
+         sequence        substitutes     (costs are legs/back/hands)
+      1  tap   2/0/0     sway  0/3/0   chime 0/0/3
+      2  arch  0/3/1     kick  5/1/0   ring  1/0/5
+      3  vault 1/1/4     leap  7/1/1   flip  1/7/1
+    Your answer? Type `match`, a number and its substitute, or `yield`.
+    """
+}

@@ -8,11 +8,16 @@ import subprocess
 
 MUSCLES = ["legs", "back", "hands"]
 COST = r"(\w+ \d+(?:, \w+ \d+)*)"
+PRICE = r"(\w+) +(\d+)/(\d+)/(\d+)"
 
 
 def amounts(cost):
     listed = dict(part.split() for part in cost.split(", "))
     return [int(listed.get(muscle, 0)) for muscle in MUSCLES]
+
+
+def prices(line):
+    return [(name, [int(amount) for amount in cost]) for name, *cost in re.findall(PRICE, line)]
 
 
 def listed_steps():
@@ -42,6 +47,29 @@ def play(seed, steps):
     return lines
 
 
+def least_difficulty(sequence):
+    return min(1 + len(sequence) // 2, 3)
+
+
+def answer_prices(sequence, steps):
+    """What a prompt should offer: each step of the sequence, and then its substitutes."""
+    offers = []
+    for asked in sequence:
+        offers.append((asked, steps[asked][1]))
+        for name, (level, _, dearer) in steps.items():
+            if level == steps[asked][0] and name != asked:
+                offers.append((name, dearer))
+    return offers
+
+
+def new_step_prices(sequence, left, steps):
+    return [
+        (name, cost)
+        for name, (level, cost, _) in steps.items()
+        if level >= least_difficulty(sequence) and all(takes <= has for takes, has in zip(cost, left))
+    ]
+
+
 def check(lines, steps):
     def final(label):
         [line] = [line for line in lines if line.startswith(f"  {label}")]
@@ -54,12 +82,24 @@ def check(lines, steps):
 
     [finish] = [at for at, line in enumerate(lines) if re.match("=== .* wins? the duel", line)]
     left = {"You": final("You began"), "Your rival": final("Your rival began")}
-    sequence = []
+    sequence, offered, yields = [], [], {"You": 0, "Your rival": 0}
     for line in lines:
-        if line.startswith("=== Round"):
+        offered += prices(line)
+        if line.startswith("==="):
+            assert line.endswith(f": you {yields['Your rival']}, rival {yields['You']} ===")
+            assert line.startswith("=== You win") == (yields["Your rival"] == 2)
+            assert line.startswith("=== Your rival wins") == (yields["You"] == 2)
             sequence = []
+        elif found := re.match(r"(You|Your rival) .* yields? the round\.$", line):
+            yields[found[1]] += 1
+        elif line.startswith("Your answer?"):
+            assert offered == answer_prices(sequence, steps)
+            offered = []
+        elif line.startswith("Your new step?"):
+            assert offered == new_step_prices(sequence, left["You"], steps)
+            offered = []
         elif found := re.match(r"(You|Your rival) adds? (\w+):", line):
-            assert steps[found[2]][0] >= min(1 + len(sequence) // 2, 3)
+            assert steps[found[2]][0] >= least_difficulty(sequence)
             pay(found[1], steps[found[2]][1])
             sequence.append(found[2])
         elif found := re.match(r"(You|Your rival) answers?: (.*)\.$", line):
