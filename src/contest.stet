@@ -45,6 +45,9 @@ pub fn Contest.move_player(edit self, move: Move) {
 pub fn Contest.take_computers_turn(edit self) {
   proved require @duel.floor.turn is :computer and @duel.floor.stage is not :finished
 
+  // So the type's claim about this decision applies to every turn.
+  claim decide(View(old @duel, :computer), old @effort, old @rng) returns _
+
   // The computer only tries moves that are accepted, so the panic below can't be reached.
   claim before Duel.play(now, move) {
     rules.allows(move, now.floor, now.computer.left) and now.floor.turn is :computer

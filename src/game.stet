@@ -41,10 +41,18 @@ spec fn is_forced(move: Move, duel: Duel) -> Bool {
   move is :yield and not rules.has_a_dance(duel.floor, duel.player.left)
 }
 
+// The text ends with the closing table, made from this duel's dancers.
+spec fn ends_with_reveal(text: Str, duel: Duel) -> Bool {
+  any screen.reveal_reserves(player, rival) returned closing {
+    player == duel.player and rival == duel.computer and text.ends_with(closing)
+  }
+}
+
 pub fn Game.begin(edit self) -> Text {
   claim before Contest.move_player(contest, move) { is_forced(move, contest.duel) }
   claim @is_over() or @awaits_player()
   claim if @is_over() { screen.reveal_reserves called } else { screen.reveal_reserves never called }
+  claim if @is_over() { ends_with_reveal(result, @contest.duel) }
 
   var lines: List<Text> = [screen.welcome(), screen.round_heading(@contest.duel.floor)]
   @advance(edit lines)
@@ -60,6 +68,7 @@ pub fn Game.respond(edit self, line: Str) -> Text {
 
   claim @is_over() or @awaits_player()
   claim if @is_over() { screen.reveal_reserves called } else { screen.reveal_reserves never called }
+  claim if @is_over() { ends_with_reveal(result, @contest.duel) }
 
   // No move is made for the player but the one typed, or a yield when nothing else is left.
   claim before Contest.move_player(contest, move) {

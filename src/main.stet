@@ -10,6 +10,17 @@ data Options {
 Options is cli.Cli { seed as "--seed N" }
 
 fn main() -> u8 {
+  // The seed gives both deals away, so until the finish only the game's own text is printed.
+  claim before Console.print(text) {
+    (last Game.begin returned opening and text == opening)
+      or (last Game.respond returned reply and text == reply)
+      or last Game.is_over returned true
+  }
+
+  claim never uses Stdout except [Console.print, cli.read, cli.report]
+  claim never uses Log except [io.report, cli.report]
+  claim Game.new.calls.size <= 1
+
   options = cli.read<Options>("answer-me") catch e { return cli.report(e) }
   seed = options.seed else u32(Random.below(1 << 32))
   var game = Game(seed), input = io.stdin()

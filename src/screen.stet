@@ -249,6 +249,11 @@ pub fn outcome(floor: Floor) -> Text {
 
 // This is the only text that's made from the computer's reserves.
 pub fn reveal_reserves(player: Dancer, computer: Dancer) -> Text {
+  claim reserves_row("You began with", player.dealt) called
+  claim reserves_row("You end with", player.left) called
+  claim reserves_row("Your rival began with", computer.dealt) called
+  claim reserves_row("Your rival ends with", computer.left) called
+
   weak_spot = player.dealt.weakest()
   reading = match Suspicion(player.shown).weak_spot() {
     none => "and your rival never found it"
