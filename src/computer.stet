@@ -41,6 +41,7 @@ pub spec fn is_legal_turn(moves: [Move], sequence: [Step], left: Reserves) -> Bo
 // Returns the moves of a whole turn. Call it at the start of one.
 pub fn take_turn(view: View, effort: Int, edit rng: random.Rng) -> List<Move> uses nothing {
   claim is_legal_turn(result, view.floor.sequence, view.left)
+  claim before Suspicion.new(shown) { shown == view.other_shown }
 
   suspicion = Suspicion(view.other_shown)
   spent = cost_of(view.other_shown)

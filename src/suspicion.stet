@@ -3,7 +3,7 @@ import random
 import ./deals { Deal }
 import ./estimate
 import ./reserves { Muscle, Reserves }
-import ./steps { Danced }
+import ./steps { Danced, can_pay }
 
 // A muscle is named as the weak spot once it's this likely, which is just above a toss-up.
 const enough_to_suspect = 0.55
@@ -12,6 +12,9 @@ const enough_to_suspect = 0.55
 pub data Suspicion { deals: List<Deal>, weights: List<F64> }
 
 pub fn Suspicion.new(shown: [Danced]) -> Suspicion {
+  // No bluff takes the true deal off the list.
+  claim every deal: Deal { result.deals.has(deal) == can_pay(deal, shown) }
+
   deals = estimate.possible_deals(shown)
   Suspicion { deals, weights: deals.map(deal => likelihood(deal, shown)) }
 }
