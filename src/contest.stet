@@ -3,7 +3,6 @@
 import random
 import ./computer
 import ./duel { Duel, Floor, Move }
-import ./rules
 import ./view { View }
 
 pub type Contest { pub readonly duel: Duel, pub readonly effort: Int, pub readonly rng: random.Rng }
@@ -48,24 +47,27 @@ pub fn Contest.take_computers_turn(edit self) {
   // So the type's claim about this decision applies to every turn.
   claim decide(View(old @duel, :computer), old @effort, old @rng) returns _
 
-  // The computer only tries moves that are accepted, so the panic below can't be reached.
-  claim before Duel.play(now, move) {
-    rules.allows(move, now.floor, now.computer.left) and now.floor.turn is :computer
-  }
-
   decision = decide(View(@duel, :computer), @effort, @rng)
   @rng = decision.rng
-  for at, move in decision.moves {
-    invariant if at == 0 { identical(@duel, old @duel) }
-    invariant if at < decision.moves.size {
-      @duel.floor.turn is :computer
-        and rules.allows(decision.moves[at], @duel.floor, @duel.computer.left)
-    } else {
-      is_between_computers_turns(@duel.floor)
-    }
+  play_turn(edit @duel, decision.moves) catch _ { panic("the computer only chooses legal moves") }
+}
 
-    @duel.play(move) catch _ { panic("the computer only chooses legal moves") }
-  }
+fn play_turn(edit duel: Duel, moves: [Move]) {
+  proved require duel.floor.turn is :computer and duel.floor.stage is not :finished
+  proved require is_between_computers_turns(duel.floor)
+  proved require computer.is_legal_turn(moves, duel.floor.sequence, duel.computer.left)
+
+  spec earlier = old duel.history
+
+  claim succeeds
+  claim before Duel.play(now, _) { now.floor.turn is :computer }
+  claim is_between_computers_turns(duel.floor)
+  claim earlier.is_prefix_of(duel.history) and duel.history.size == earlier.size + moves.size
+  claim every at, move in moves { duel.history[earlier.size + at].move == move }
+
+  // A turn is one move, or an answer and then a step.
+  duel.play(moves[0])
+  if moves is [_, added] { duel.play(added) }
 }
 
 // The moves of a turn, and the generator as choosing them left it.
