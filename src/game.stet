@@ -49,7 +49,8 @@ spec fn ends_with_reveal(text: Str, duel: Duel) -> Bool {
 }
 
 pub fn Game.begin(edit self) -> Text {
-  claim before Contest.move_player(contest, move) { is_forced(move, contest.duel) }
+  claim before Duel.play(now, move) { now.floor.turn is :computer or is_forced(move, now) }
+  claim @has_quit == old @has_quit
   claim @is_over() or @awaits_player()
   claim if @is_over() { screen.reveal_reserves called } else { screen.reveal_reserves never called }
   claim if @is_over() { ends_with_reveal(result, @contest.duel) }
@@ -71,21 +72,26 @@ pub fn Game.respond(edit self, line: Str) -> Text {
   claim if @is_over() { ends_with_reveal(result, @contest.duel) }
 
   // No move is made for the player but the one typed, or a yield when nothing else is left.
-  claim before Contest.move_player(contest, move) {
-    is_forced(move, contest.duel)
-      or (contest.duel.history.size == was.history.size
+  claim before Duel.play(now, move) {
+    now.floor.turn is :computer
+      or is_forced(move, now)
+      or (now.history.size == was.history.size
         and commands.parse(line, was.floor.sequence) returns :move(typed)
         and typed == move)
   }
 
-  // A move that's allowed is made. Any other line costs nothing, and only `quit` ends the turn.
+  // A move that's allowed is made. Any other line changes nothing in the duel.
   claim if commands.parse(line, was.floor.sequence) returns :move(move)
       and rules.allows(move, was.floor, was.player.left) {
     @contest.duel.history.get(was.history.size) is some(played) and played.move == move
   } else {
     identical(@contest, old @contest)
-      and @is_over() == (commands.parse(line, was.floor.sequence) returns :quit)
   }
+
+  // The game only ends when the duel is won, or the player quits.
+  claim @is_over()
+    == (@contest.duel.floor.stage is :finished
+      or commands.parse(line, was.floor.sequence) returns :quit)
 
   command = commands.parse(line, @contest.duel.floor.sequence) catch e { return screen.mistake(e) }
   var lines = List<Text>()
