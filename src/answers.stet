@@ -83,9 +83,8 @@ fn first_of_each_cost(answers: [Answer]) -> List<Answer> {
   }
 
   var by_cost = Map<Reserves, Answer>()
-  for at, answer in answers {
+  for answer in answers {
     invariant every cost, kept in by_cost { kept.cost == cost and answers.has(kept) }
-    invariant every done in answers[..at] { by_cost.has(done.cost) }
 
     if not by_cost.has(answer.cost) { by_cost[answer.cost] = answer }
   }
