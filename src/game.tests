@@ -87,6 +87,16 @@ test "the finish reveals both dancers' reserves, and whether a bluff worked" {
     """
 }
 
+test "the finish remembers a weak spot that the rival found and then lost" {
+  var game = Game(15)
+  _ = game.begin()
+  expect game.respond("1 tap").contains("Your rival is eyeing your hands.")
+  _ = game.respond("tap")
+  expect not game.respond("1 tap").contains("Your rival is eyeing")
+  expect game.respond("quit")
+    .contains("Your weak spot was your hands, and your rival found it, but then lost track of it.")
+}
+
 test "a player who can't dance yields without being asked" {
   var game = begun(), reply = ""
   for line in ["m", "sway", "m", "kick", "m", "leap", "m", "vault", "m", "flip"] {
