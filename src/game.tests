@@ -2,6 +2,7 @@ import ./duel { Floor, Stage }
 import ./estimate
 import ./reserves { Muscle, Reserves }
 import ./steps { Step }
+import ./suspicion { Suspicion }
 
 // In this duel the rival opens, and the player has legs 36, back 39 and hands 15.
 fn begun() -> Game {
@@ -208,6 +209,37 @@ test "in every round, the computer's moves don't depend on the player's reserves
       expect game.contest.rng.stand_in() == other.contest.rng.stand_in()
     }
   }
+}
+
+fn eyed_in(reply: Str) -> Muscle? {
+  Muscle.all.first_where(muscle => reply.contains("Your rival is eyeing your {muscle.name}."))
+}
+
+// The closing words that are true of a rival who made these guesses, in this order.
+fn true_verdict(weak_spot: Muscle, guesses: [Muscle?]) -> Text {
+  match guesses[guesses.size - 1] {
+    some(guess) if guess == weak_spot => "and your rival found it."
+    some(guess) => "but your rival took it for your {guess.name}."
+    none if guesses.has(weak_spot) => "and your rival found it, but then lost track of it."
+    none => "and your rival never found it."
+  }
+}
+
+test "whenever the duel ends, the finish agrees with the guesses that were shown" {
+  seed = each(0..200)
+  var game = Game(u32(seed), 2), rng = random.new(seed)
+  var reply = game.begin(), guesses = List<Muscle?>()
+  weak_spot = game.contest.duel.player.dealt.weakest()
+  while not game.is_over() {
+    guesses.push(eyed_in(reply))
+    var quitter = copy game
+    expect quitter.respond("quit").contains(true_verdict(weak_spot, guesses))
+    reply = game.respond(legal_line(game.contest.duel, edit rng))
+  }
+
+  // No prompt follows the last move, so the guess that it led to isn't shown.
+  guesses.push(Suspicion(game.contest.duel.player.shown).weak_spot())
+  expect reply.contains(true_verdict(weak_spot, guesses))
 }
 
 test "one dancer's weak spot says nothing of the other's, or of who opens" {
