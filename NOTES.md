@@ -30,5 +30,7 @@
 - Quitting, or the end of the input, counts as the finish: it reveals the reserves and exits with 0.
 - The weak spot is the muscle that was dealt the least, even if another has less left.
 - The computer's suspicion is shown once one muscle is at least 55% likely to be the weak spot.
+- The finish gives the computer's last suspicion. If it has none by then, the finish says whether it
+  had suspected the true weak spot after any earlier move.
 - The player sees the same kind of estimate of the computer's reserves, but no guess at its weak spot.
 - Commands ignore case, and a first letter will do for any word but `steps`.

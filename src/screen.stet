@@ -256,6 +256,8 @@ pub fn reveal_reserves(player: Dancer, computer: Dancer) -> Text {
 
   weak_spot = player.dealt.weakest()
   reading = match Suspicion(player.shown).weak_spot() {
+    none if suspicion.was_ever_suspected(player.shown, weak_spot) =>
+      "and your rival found it, but then lost track of it"
     none => "and your rival never found it"
     some(guess) if guess == weak_spot => "and your rival found it"
     some(guess) => "but your rival took it for your {guess.name}"

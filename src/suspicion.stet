@@ -50,6 +50,17 @@ pub fn Suspicion.weak_spot(self) -> Muscle? {
   Muscle.all.first_where(muscle => @chance(muscle) >= enough_to_suspect)
 }
 
+// Whether this muscle was the guess after any of the dancer's moves.
+pub fn was_ever_suspected(shown: [Danced], muscle: Muscle) -> Bool {
+  for at, danced in shown {
+    // An answer is judged as a whole, and the next step that's danced after one is an added step.
+    ends_move = danced.role is :added or at == shown.size - 1 or shown[at + 1].role is :added
+    if ends_move and Suspicion.new(shown[..at + 1]).weak_spot() == muscle { return true }
+  }
+
+  false
+}
+
 // Picks a deal, each as often as it's suspected.
 pub fn Suspicion.draw(self, edit rng: random.Rng) -> Deal {
   @deals[rng.weighted(@weights) else panic("the dancer's own deal has some weight")]
