@@ -211,6 +211,22 @@ test "in every round, the computer's moves don't depend on the player's reserves
   }
 }
 
+fn rivals_thoughts(reply: Str) -> List<Text> {
+  reply.lines().filter(line => line.starts_with("  Your rival")).map(line => "{line}")
+}
+
+test "in every round, what the rival is said to think doesn't depend on the player's reserves" {
+  seed = each(0..40)
+  var game = Game(u32(seed), 2), rng = random.new(seed)
+  _ = game.begin()
+  while not game.is_over() {
+    other = redealt(game.contest.duel, :player, edit rng)
+    thoughts = rivals_thoughts(screen.prompt(View(game.contest.duel, :player)))
+    expect thoughts.size >= 2 and thoughts == rivals_thoughts(screen.prompt(View(other, :player)))
+    _ = game.respond(legal_line(game.contest.duel, edit rng))
+  }
+}
+
 fn eyed_in(reply: Str) -> Muscle? {
   Muscle.all.first_where(muscle => reply.contains("Your rival is eyeing your {muscle.name}."))
 }

@@ -142,19 +142,44 @@ fn answer_text(asked: [Step], answer: [Step]) -> Text {
 pub fn prompt(view: View) -> Text {
   proved require estimate.is_possible(view.shown) and estimate.is_possible(view.other_shown)
 
+  claim standing(view) called
+
   request = if view.floor.stage is :answering { ask_for_answer(view) } else { ask_for_step(view) }
-  var lines: List<Text> = [
-    "",
+  "\n{standing(view)}\n\n{request}"
+}
+
+// The table that heads a prompt.
+fn standing(view: View) -> Text {
+  proved require estimate.is_possible(view.shown) and estimate.is_possible(view.other_shown)
+
+  // What the rival thinks is put into words without a look at the player's reserves.
+  claim any inferences(shown, rivals_shown) returned inferred {
+    shown == view.shown and rivals_shown == view.other_shown and result.ends_with(inferred)
+  }
+
+  [
     heading_row(),
     reserves_row("You have", view.left),
-    estimate_row("Your rival thinks you have", view.shown),
-    estimate_row("Your rival may have", view.other_shown),
+    inferences(view.shown, view.other_shown),
+  ].join("\n")
+}
+
+// What can be told of each dancer from their steps alone.
+fn inferences(shown: [Danced], rivals_shown: [Danced]) -> Text {
+  proved require estimate.is_possible(shown) and estimate.is_possible(rivals_shown)
+
+  claim estimate_row("Your rival thinks you have", shown) called
+  claim estimate_row("Your rival may have", rivals_shown) called
+
+  var lines: List<Text> = [
+    estimate_row("Your rival thinks you have", shown),
+    estimate_row("Your rival may have", rivals_shown),
   ]
-  if Suspicion(view.shown).weak_spot() is some(muscle) {
+  if Suspicion(shown).weak_spot() is some(muscle) {
     lines.push("  Your rival is eyeing your {muscle.name}.")
   }
 
-  (lines + ["", request]).join("\n")
+  lines.join("\n")
 }
 
 fn ask_for_answer(view: View) -> Text {
@@ -251,6 +276,7 @@ pub fn outcome(floor: Floor) -> Text {
 pub fn reveal_reserves(player: Dancer, computer: Dancer) -> Text {
   claim reserves_row("You began with", player.dealt) called
   claim reserves_row("You end with", player.left) called
+  claim estimate_row("Your rival thought you had", player.shown) called
   claim reserves_row("Your rival began with", computer.dealt) called
   claim reserves_row("Your rival ends with", computer.left) called
 
