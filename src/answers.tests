@@ -36,3 +36,13 @@ test "merging answers loses no cost that can be paid" (
     == Set.of(costs.filter(cost => left.covers(cost)))
   expect answers.all(answer => answer.cost == cost_of(as_danced(sequence, answer.steps)))
 }
+
+// The advice to a tired player, and the computer's choice to dance on, both rest on this.
+test "no answer that leaves enough for a new step is overlooked" {
+  sequence: List<Step> = each([:tap, :sway], [:chime, :tap, :arch], [:tap, :leap, :ring, :kick])
+  left = Reserves { legs: each(0..14), back: each(0..14), hands: each(0..14) }
+  costs = every_answer(sequence).map(steps => cost_of(as_danced(sequence, steps)))
+  next_steps = Step.all.filter(step => step.can_follow(sequence))
+  expect Set.of(with_a_step_to_spare(sequence, left).map(answer => answer.cost))
+    == Set.of(costs.filter(cost => next_steps.any(step => left.covers(cost.plus(step.cost())))))
+}
