@@ -11,6 +11,9 @@
 - **Is the suspected weak spot part of the estimate that "always includes the truth"?** Here it
   isn't, or no bluff could work. The estimate is a range for each reserve. The suspected weak spot
   is a guess beside it, made from the same steps, and it can be wrong.
+- **Do the computer's reserves have to be hidden from a stopwatch too?** Here they aren't. It replies
+  as soon as it has decided, which tends to be a few milliseconds sooner when its weak muscle has
+  less. A script could use that, though a person couldn't. Giving every reply a fixed delay would hide it.
 
 ## Rules that must always hold
 
