@@ -38,5 +38,9 @@ pub fn Reserves.covers(self, cost: Reserves) -> Bool {
 pub fn Reserves.weakest(self) -> Muscle {
   claim every muscle: Muscle { @in_muscle(result) <= @in_muscle(muscle) }
 
+  // Ties go to the legs, then the back, then the hands.
+  claim result is :legs or @in_muscle(result) < @legs
+  claim result is not :hands or @hands < @back
+
   if @legs <= min(@back, @hands) { :legs } else if @back <= @hands { :back } else { :hands }
 }

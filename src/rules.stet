@@ -72,3 +72,8 @@ pub spec fn leads_to(move: Move, was: Floor, now: Floor) -> Bool {
     }
   }
 }
+
+// At a rest the tended muscle gains 16 and the others 4, but none goes above 45.
+pub spec fn after_rest(left: Int, is_tended: Bool) -> Int {
+  min(left + if is_tended { 16 } else { 4 }, 45)
+}
