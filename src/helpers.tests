@@ -1,4 +1,20 @@
 // Shorthand that several files of tests share.
 import ./reserves { Reserves }
+import ./steps { Danced, Step }
 
 pub fn amounts(legs: Int, back: Int, hands: Int) -> Reserves { Reserves { legs, back, hands } }
+
+// Steps that cost just this much in all, with no substitute among them.
+pub fn spending(legs: Int, back: Int, hands: Int) -> List<Danced> {
+  steps_costing(amounts(legs, back, hands), Step.all) else panic("no steps cost just that")
+}
+
+fn steps_costing(cost: Reserves, choices: [Step]) -> List<Danced>? {
+  if cost.total() == 0 { return [] }
+  step = try choices.last()
+  if cost.covers(step.cost()) and steps_costing(cost.minus(step.cost()), choices) is some(others) {
+    return others + [Danced { step, role: :added }]
+  }
+
+  steps_costing(cost, choices[..choices.size - 1])
+}

@@ -1,0 +1,10 @@
+// The steps that one dancer has shown, round by round.
+import ./steps { Danced }
+
+// Each of the earlier rounds was followed by a rest. A round stays the current one until its rest
+// has been had.
+pub data Rounds { earlier: List<List<Danced>> = [], current: List<Danced> = [] }
+
+pub fn Rounds.after_rest(self) -> Rounds { Rounds { earlier: @earlier + [@current] } }
+
+pub spec fn Rounds.step_count(self) -> Int { @earlier.sum(steps => steps.size) + @current.size }
