@@ -5,7 +5,7 @@ import ./duel { Move }
 import ./rehearsal { Imagined, Rehearsal, mover_wins, strain }
 import ./reserves { Reserves }
 import ./rules
-import ./steps { Danced, Step, can_pay, cost_of }
+import ./steps { Danced, Step, can_pay }
 import ./suspicion { Suspicion }
 import ./view { View }
 
@@ -44,11 +44,11 @@ pub fn take_turn(view: View, effort: Int, edit rng: random.Rng) -> List<Move> us
   claim before Suspicion.new(shown) { shown == view.other_shown }
 
   suspicion = Suspicion(view.other_shown)
-  spent = cost_of(view.other_shown)
   plans = plans_for(view)
   var wins = List.filled(plans.size, 0)
   for _ in 0..effort {
-    other_left = suspicion.draw(edit rng).minus(spent)
+    other_left = suspicion.draw(edit rng).left_after(view.other_shown)
+      else panic("only secrets that pay are suspected")
 
     // Every plan meets the same luck, so that a few rehearsals are enough to compare them.
     luck = rng.next()

@@ -2,6 +2,7 @@ import ./deals
 import ./duel { Duel, Floor, Side }
 import ./estimate
 import ./reserves { Muscle }
+import ./rounds { Rounds }
 
 // Plays to the finish against a player who dances for as long as they can. A careless one picks
 // any step, and a thrifty one the cheapest. A move that's refused fails the test.
@@ -44,7 +45,7 @@ test "every move is legal, and the truth is never ruled out" (seed: u32, is_thri
     }
 
     suspicion = Suspicion(dancer.shown)
-    expect suspicion.weights[suspicion.deals.find(dancer.dealt) else panic("ruled out")] > 0.0
+    expect suspicion.weights[suspicion.secrets.find(dancer.secret) else panic("ruled out")] > 0.0
   }
 }
 
@@ -60,7 +61,7 @@ test "it usually beats a player who never yields by choice" {
 
 fn facing(take sequence: List<Step>, left: Reserves) -> View {
   floor = Floor { turn: :computer, stage: :answering, sequence, round_winners: [:player] }
-  View { side: :computer, left, shown: [], other_shown: [], floor }
+  View { side: :computer, left, shown: Rounds {}, other_shown: Rounds {}, floor }
 }
 
 test "it never gives the duel away while it can dance" {

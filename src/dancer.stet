@@ -1,21 +1,28 @@
 // One dancer's reserves. Only this module can change them.
 import ./deals { Deal }
 import ./reserves { Muscle, Reserves }
-import ./steps { Danced, cost_of, listed_total }
+import ./rests
+import ./rounds { Rounds }
+import ./rules
+import ./secrets { Secret }
+import ./steps { Danced, Step, cost_of, listed_total }
 
 pub type Dancer {
-  pub readonly dealt: Deal,
+  pub readonly secret: Secret,
   pub readonly left: Reserves,
-  pub readonly shown: List<Danced>,
+  pub readonly shown: Rounds,
 }
-  // Nobody has danced a step that they lacked the reserves for.
-  claim @left.legs >= 0 and @left.back >= 0 and @left.hands >= 0
-  // Each step has cost exactly its listed amounts, and nothing else has changed a reserve.
-  claim @left.legs == @dealt.legs - listed_total(@shown, :legs)
-  claim @left.back == @dealt.back - listed_total(@shown, :back)
-  claim @left.hands == @dealt.hands - listed_total(@shown, :hands)
+  claim 0 <= @left.legs <= 45 and 0 <= @left.back <= 45 and 0 <= @left.hands <= 45
+  // In no round has anybody danced a step that they lacked the reserves for.
+  claim @secret.explains(@shown)
+  // Each step has cost exactly its listed amounts, and only the rests have given any back.
+  claim @left.legs == @secret.amount_left(@shown, :legs)
+  claim @left.back == @secret.amount_left(@shown, :back)
+  claim @left.hands == @secret.amount_left(@shown, :hands)
 
-pub fn Dancer.new(dealt: Deal) -> Dancer { Dancer { dealt, left: dealt, shown: [] } }
+pub fn Dancer.new(dealt: Deal) -> Dancer {
+  Dancer { secret: Secret { dealt }, left: dealt, shown: Rounds {} }
+}
 
 pub data TooTired { cost: Reserves, left: Reserves }
 
@@ -23,8 +30,13 @@ pub data TooTired { cost: Reserves, left: Reserves }
 pub fn Dancer.perform(edit self, steps: [Danced]) {
   claim succeeds
     == every muscle: Muscle { listed_total(steps, muscle) <= (old @left).in_muscle(muscle) }
-  claim if succeeds { @shown == old @shown + steps } else { identical(self, old self) }
-  claim @dealt == old @dealt
+  claim if succeeds {
+    @shown.current == old @shown.current + steps
+  } else {
+    identical(self, old self)
+  }
+
+  claim @secret == old @secret and @shown.earlier == old @shown.earlier
 
   // Dancing never gives strength back.
   claim (old @left).covers(@left)
@@ -32,5 +44,28 @@ pub fn Dancer.perform(edit self, steps: [Danced]) {
   cost = cost_of(steps)
   if not @left.covers(cost) { fail TooTired { cost, left: @left } }
   @left = @left.minus(cost)
-  @shown.extend(steps)
+  @shown.current.extend(steps)
+}
+
+// Whether this is the dancer `was`, after one rest.
+pub spec fn Dancer.has_rested(self, was: Dancer, tended: Muscle) -> Bool {
+  @secret.dealt == was.secret.dealt
+    and @secret.tended == was.secret.tended + [tended]
+    and @shown.earlier == was.shown.earlier + [was.shown.current]
+    and @shown.current.is_empty()
+    and every muscle: Muscle {
+      @left.in_muscle(muscle) == rules.after_rest(was.left.in_muscle(muscle), muscle == tended)
+    }
+}
+
+pub fn Dancer.rest(edit self, tended: Muscle) {
+  claim @has_rested(old self, tended)
+
+  // A rest never takes strength away, and leaves enough to open with any step.
+  claim @left.covers(old @left)
+  claim every step: Step { @left.covers(step.cost()) }
+
+  @secret.tended.push(tended)
+  @left = rests.rested(@left, tended)
+  @shown = @shown.after_rest()
 }

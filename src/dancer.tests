@@ -1,3 +1,5 @@
+import ./helpers { amounts, spending }
+
 const leap = Danced { step: :leap, role: :matching }
 
 fn weak_in_the_legs() -> Dancer { Dancer.new(Reserves { legs: 12, back: 40, hands: 38 }) }
@@ -18,6 +20,14 @@ test "a substitute pays its extra" {
 test "a sequence that can't be finished isn't started" {
   var dancer = weak_in_the_legs()
   expect dancer.perform([leap, leap, leap, leap]) fails TooTired { .. }
-  expect dancer.left == dancer.dealt
-  expect dancer.shown.is_empty()
+  expect dancer.left == dancer.secret.dealt
+  expect dancer.shown == Rounds {}
+}
+
+test "a dancer with nothing left can open after a rest" {
+  var dancer = weak_in_the_legs()
+  dancer.perform(spending(12, 40, 38))
+  dancer.rest(:back)
+  expect dancer.left == amounts(4, 16, 4)
+  dancer.perform([Danced { step: each(Step.all), role: :added }])
 }

@@ -2,7 +2,9 @@
 import ./dancer { Dancer, TooTired }
 import ./deals { Deal }
 import ./reserves { Reserves }
+import ./rounds { Rounds }
 import ./rules
+import ./secrets { Secret }
 import ./steps { Danced, Step, cost_of, least_difficulty, left_after }
 
 pub const rounds_to_win = 2
@@ -53,11 +55,12 @@ pub type Duel {
   // Nobody is asked to answer nothing.
   claim if @floor.stage is :answering { not @floor.sequence.is_empty() }
   // Every move spends a step or a round, so a duel can't go on forever.
-  claim @history.size <= @player.shown.size + @computer.shown.size + @floor.round_winners.size
+  claim @history.size
+    <= @player.shown.step_count() + @computer.shown.step_count() + @floor.round_winners.size
 
 pub fn Duel.new(player: Deal, computer: Deal, opener: Side) -> Duel {
-  claim result.player.dealt == player and result.player.shown.is_empty()
-  claim result.computer.dealt == computer and result.computer.shown.is_empty()
+  claim result.player.secret == Secret { dealt: player } and result.player.shown == Rounds {}
+  claim result.computer.secret == Secret { dealt: computer } and result.computer.shown == Rounds {}
   claim result.floor == Floor { turn: opener, stage: :adding, sequence: [], round_winners: [] }
   claim result.history.is_empty()
 
@@ -96,7 +99,7 @@ spec fn is_record_of(danced: [Danced], sequence: [Step], answer: [Step]) -> Bool
 pub fn Duel.play(edit self, move: Move) {
   spec mover = old @floor.turn
   spec asked = old @floor.sequence
-  spec earlier = (old self).dancer(mover).shown
+  spec earlier = (old self).dancer(mover).shown.current
 
   // A move is accepted just when it's legal and the mover can pay for it.
   claim succeeds == rules.allows(move, old @floor, (old self).dancer(mover).left)
@@ -110,11 +113,12 @@ pub fn Duel.play(edit self, move: Move) {
 
   claim if fails { identical(self, old self) }
   claim identical(@dancer(mover.other()), (old self).dancer(mover.other()))
-  claim @player.dealt == old @player.dealt and @computer.dealt == old @computer.dealt
+  claim @player.secret == old @player.secret and @computer.secret == old @computer.secret
+  claim @dancer(mover).shown.earlier == (old self).dancer(mover).shown.earlier
 
   // A dancer is charged for the steps of the move, and for no others.
   claim if succeeds {
-    shown = @dancer(mover).shown
+    shown = @dancer(mover).shown.current
     match move {
       :answer(answer) => shown.size >= earlier.size
         and shown[..earlier.size] == earlier

@@ -1,55 +1,54 @@
 // What can be known for certain about a dancer's reserves, from the steps that they've shown.
 import ./dancer { Dancer }
-import ./deals { Deal }
-import ./reserves { Muscle, Reserves }
-import ./steps { Danced, can_pay, cost_of, left_after }
+import ./reserves { Muscle }
+import ./rounds { Rounds }
+import ./secrets { Secret }
 
-// The deals that could have paid for these steps.
-pub fn possible_deals(shown: [Danced]) -> List<Deal> {
-  claim every deal: Deal { result.has(deal) == can_pay(deal, shown) }
+// The deals and choices that could have paid for these steps, each in its own round.
+pub fn possible_secrets(shown: Rounds) -> List<Secret> {
+  claim every secret: Secret { result.has(secret) == secret.explains(shown) }
 
-  spent = cost_of(shown)
-  deals.all().filter(deal => deal.covers(spent))
+  secrets.all(shown.earlier.size).filter(secret => secret.left_after(shown) is not none)
 }
 
 // Whether a real dancer could have shown these steps.
-pub spec fn is_possible(shown: [Danced]) -> Bool {
-  any deal: Deal { can_pay(deal, shown) }
+pub spec fn is_possible(shown: Rounds) -> Bool {
+  any secret: Secret { secret.explains(shown) }
 }
 
 pub data Range { least: Int, most: Int }
 
 // How much may be left in a muscle.
-pub fn range(shown: [Danced], muscle: Muscle) -> Range {
+pub fn range(shown: Rounds, muscle: Muscle) -> Range {
   proved require is_possible(shown)
 
   claim never panics
   claim terminates
 
-  // It leaves out no deal that could have paid, and it's no wider than those deals make it.
-  claim every deal: Deal {
-    if can_pay(deal, shown) {
-      result.least <= left_after(deal, shown, muscle) <= result.most
+  // It leaves out no secret that could have paid, and it's no wider than those secrets make it.
+  claim every secret: Secret {
+    if secret.explains(shown) {
+      result.least <= secret.amount_left(shown, muscle) <= result.most
     }
   }
 
-  claim any deal: Deal {
-    can_pay(deal, shown) and left_after(deal, shown, muscle) == result.least
+  claim any secret: Secret {
+    secret.explains(shown) and secret.amount_left(shown, muscle) == result.least
   }
 
-  claim any deal: Deal {
-    can_pay(deal, shown) and left_after(deal, shown, muscle) == result.most
+  claim any secret: Secret {
+    secret.explains(shown) and secret.amount_left(shown, muscle) == result.most
   }
 
-  amounts = possible_deals(shown).map(deal => deal.in_muscle(muscle))
-  spent = cost_of(shown).in_muscle(muscle)
-  least = amounts.min() else panic("the dancer's own deal paid for the steps")
-  most = amounts.max() else panic("the dancer's own deal paid for the steps")
-  Range { least: least - spent, most: most - spent }
+  amounts = secrets.all(shown.earlier.size)
+    .filter_map(secret => secret.left_after(shown)?.in_muscle(muscle))
+  least = amounts.min() else panic("the dancer's own secret paid for the steps")
+  most = amounts.max() else panic("the dancer's own secret paid for the steps")
+  Range { least, most }
 }
 
 pub proof fn includes_the_truth(dancer: Dancer, muscle: Muscle) {
-  claim possible_deals(dancer.shown).has(dancer.dealt)
+  claim possible_secrets(dancer.shown).has(dancer.secret)
   claim range(dancer.shown, muscle).least
     <= dancer.left.in_muscle(muscle)
     <= range(dancer.shown, muscle).most

@@ -1,13 +1,15 @@
-import ./steps { Step }
+import ./helpers { spending }
+import ./reserves { Reserves }
+import ./steps { Danced, Step }
 
 fn added(steps: [Step]) -> List<Danced> { steps.map(step => Danced { step, role: :added }) }
 
 test "before any step, only the limits of a deal are known" {
-  expect range([], each(Muscle.all)) == Range { least: 8, most: 45 }
+  expect range(Rounds {}, each(Muscle.all)) == Range { least: 8, most: 45 }
 }
 
 test "spending more than 16 in two muscles gives the third away" {
-  shown = added(List.filled(10, Step.tap) + List.filled(10, Step.sway))
+  shown = Rounds { current: added(List.filled(10, Step.tap) + List.filled(10, Step.sway)) }
   expect range(shown, :legs) == Range { least: 9, most: 25 }
   expect range(shown, :hands) == Range { least: 8, most: 16 }
 }
@@ -18,7 +20,7 @@ test "the ranges are as narrow as the steps allow" (steps: List<Step>, muscle: M
     dancer.perform(added([step])) catch _ {}
   }
 
-  spent = dancer.dealt.minus(dancer.left)
+  spent = dancer.secret.dealt.minus(dancer.left)
 
   var amounts = List<Int>()
   for legs in spent.legs..=45 {
@@ -32,4 +34,26 @@ test "the ranges are as narrow as the steps allow" (steps: List<Step>, muscle: M
 
   found = range(dancer.shown, muscle)
   expect (amounts.min(), amounts.max()) == (some(found.least), some(found.most))
+}
+
+fn ranges(take earlier: List<List<Danced>>, take current: List<Danced>) -> Text {
+  shown = Rounds { earlier, current }
+  found = Muscle.all.map(muscle => range(shown, muscle))
+  found.map(ends => "{ends.least}-{ends.most}").join(" ")
+}
+
+test "after a rest, any muscle may have been tended" {
+  expect ranges([[]], []) == "12-45 12-45 12-45"
+  expect ranges([spending(22, 16, 8)], []) == "11-39 4-45 4-45"
+}
+
+test "steps that only a tended muscle could pay for give the choice away" {
+  (first, second) = (spending(18, 17, 3), spending(6, 4, 20))
+  expect ranges([first], []) == "15-43 16-44 9-29"
+  expect ranges([first], second) == "9-25 12-28 1-9"
+  expect ranges([first, second], []) == "13-41 16-44 5-25"
+}
+
+test "the same spending tells less if most of it came after a rest" {
+  expect ranges([spending(2, 0, 0)], spending(16, 17, 3)) == "0-29 0-28 9-42"
 }

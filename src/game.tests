@@ -1,6 +1,7 @@
 import ./duel { Floor, Stage }
 import ./estimate
 import ./reserves { Muscle, Reserves }
+import ./rounds { Rounds }
 import ./steps { Step }
 import ./suspicion { Suspicion }
 
@@ -121,7 +122,7 @@ test "the computer's moves don't depend on the player's reserves" (
   second: DealNumber,
   opening: Step,
 ) {
-  computers_deal = Game(seed).contest.duel.computer.dealt
+  computers_deal = Game(seed).contest.duel.computer.secret.dealt
   replies = [first, second].map(number => {
     var game = Game(seed, 5).with_duel(Duel(deals.all()[number], computers_deal, :player))
     _ = game.respond(opening.name)
@@ -140,17 +141,18 @@ test "a player is asked for as long as any step can be paid for" {
     (Stage.adding, Reserves { legs: 2, back: 2, hands: 2 }, false),
   ] {
     floor = Floor { turn: :player, stage, sequence: [:tap, :sway] }
-    expect can_dance(View { side: :player, left, shown: [], other_shown: [], floor }) == expected
+    expect can_dance(View { side: :player, left, shown: Rounds {}, other_shown: Rounds {}, floor })
+      == expected
   }
 }
 
 // The same duel, had one dancer been dealt something else that pays for their steps.
 fn redealt(duel: Duel, side: Side, edit rng: random.Rng) -> Duel {
-  deal = rng.choice(estimate.possible_deals(duel.dancer(side).shown)) else panic("no deal fits")
+  secret = rng.choice(estimate.possible_secrets(duel.dancer(side).shown)) else panic("no deal fits")
   opener = duel.history.first()?.was.turn else duel.floor.turn
   var again = match side {
-    :player => Duel(deal, duel.computer.dealt, opener)
-    :computer => Duel(duel.player.dealt, deal, opener)
+    :player => Duel(secret.dealt, duel.computer.secret.dealt, opener)
+    :computer => Duel(duel.player.secret.dealt, secret.dealt, opener)
   }
 
   for played in duel.history { again.play(played.move) }
@@ -245,7 +247,7 @@ test "whenever the duel ends, the finish agrees with the guesses that were shown
   seed = each(0..200)
   var game = Game(u32(seed), 2), rng = random.new(seed)
   var reply = game.begin(), guesses = List<Muscle?>()
-  weak_spot = game.contest.duel.player.dealt.weakest()
+  weak_spot = game.contest.duel.player.secret.dealt.weakest()
   while not game.is_over() {
     guesses.push(eyed_in(reply))
     var quitter = copy game
@@ -262,7 +264,9 @@ test "one dancer's weak spot says nothing of the other's, or of who opens" {
   var counts = Map<(Muscle, Muscle, Side), Int>()
   for seed in 0..900 {
     duel = Game(u32(seed)).contest.duel
-    counts.increment((duel.player.dealt.weakest(), duel.computer.dealt.weakest(), duel.floor.turn))
+    counts.increment(
+      (duel.player.secret.dealt.weakest(), duel.computer.secret.dealt.weakest(), duel.floor.turn)
+    )
   }
 
   // Each of the 18 kinds of duel should come up about 50 times.

@@ -5,6 +5,6 @@ import ./steps { Danced }
 // has been had.
 pub data Rounds { earlier: List<List<Danced>> = [], current: List<Danced> = [] }
 
-pub fn Rounds.after_rest(self) -> Rounds { Rounds { earlier: @earlier + [@current] } }
+pub fn Rounds.after_rest(take self) -> Rounds { Rounds { earlier: @earlier + [@current] } }
 
 pub spec fn Rounds.step_count(self) -> Int { @earlier.sum(steps => steps.size) + @current.size }

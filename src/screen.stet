@@ -6,8 +6,9 @@ import ./deals
 import ./duel { Floor, Move, Played, Refusal, Side, rounds_to_win }
 import ./estimate
 import ./reserves { Muscle, Reserves }
+import ./rounds { Rounds }
 import ./rules
-import ./steps { Danced, Step, is_cost_of }
+import ./steps { Step, is_cost_of }
 import ./suspicion { Suspicion }
 import ./view { View }
 
@@ -74,7 +75,7 @@ fn reserves_row(label: Str, reserves: Reserves) -> Text {
   row(label, muscle => "{reserves.in_muscle(muscle)}")
 }
 
-fn estimate_row(label: Str, shown: [Danced]) -> Text {
+fn estimate_row(label: Str, shown: Rounds) -> Text {
   proved require estimate.is_possible(shown)
 
   row(label, muscle => {
@@ -165,7 +166,7 @@ fn standing(view: View) -> Text {
 }
 
 // What can be told of each dancer from their steps alone.
-fn inferences(shown: [Danced], rivals_shown: [Danced]) -> Text {
+fn inferences(shown: Rounds, rivals_shown: Rounds) -> Text {
   proved require estimate.is_possible(shown) and estimate.is_possible(rivals_shown)
 
   claim estimate_row("Your rival thinks you have", shown) called
@@ -274,13 +275,13 @@ pub fn outcome(floor: Floor) -> Text {
 
 // This is the only text that's made from the computer's reserves.
 pub fn reveal_reserves(player: Dancer, computer: Dancer) -> Text {
-  claim reserves_row("You began with", player.dealt) called
+  claim reserves_row("You began with", player.secret.dealt) called
   claim reserves_row("You end with", player.left) called
   claim estimate_row("Your rival thought you had", player.shown) called
-  claim reserves_row("Your rival began with", computer.dealt) called
+  claim reserves_row("Your rival began with", computer.secret.dealt) called
   claim reserves_row("Your rival ends with", computer.left) called
 
-  weak_spot = player.dealt.weakest()
+  weak_spot = player.secret.dealt.weakest()
   reading = match Suspicion(player.shown).weak_spot() {
     none if suspicion.was_ever_suspected(player.shown, weak_spot) =>
       "and your rival found it, but then lost track of it"
@@ -291,13 +292,13 @@ pub fn reveal_reserves(player: Dancer, computer: Dancer) -> Text {
 
   [
     heading_row(),
-    reserves_row("You began with", player.dealt),
+    reserves_row("You began with", player.secret.dealt),
     reserves_row("You end with", player.left),
     estimate_row("Your rival thought you had", player.shown),
-    reserves_row("Your rival began with", computer.dealt),
+    reserves_row("Your rival began with", computer.secret.dealt),
     reserves_row("Your rival ends with", computer.left),
     "",
     "Your weak spot was your {weak_spot.name}, {reading}.",
-    "Your rival's weak spot was the {computer.dealt.weakest().name}.",
+    "Your rival's weak spot was the {computer.secret.dealt.weakest().name}.",
   ].join("\n")
 }

@@ -31,7 +31,13 @@ test "the list has both costs of every step" {
 test "a step of the sequence has its plain price, and its substitutes their dearer ones" {
   floor = Floor { turn: :player, stage: :answering, sequence: [:tap, :arch, :vault] }
   left = Reserves { legs: 20, back: 20, hands: 20 }
-  expect ask_for_answer(View { side: :player, left, shown: [], other_shown: [], floor }) == """
+  expect ask_for_answer(View {
+    side: :player,
+    left,
+    shown: Rounds {},
+    other_shown: Rounds {},
+    floor,
+  }) == """
          sequence        substitutes     (costs are legs/back/hands)
       1  tap   2/0/0     sway  0/3/0   chime 0/0/3
       2  arch  0/3/1     kick  5/1/0   ring  1/0/5

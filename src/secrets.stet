@@ -89,3 +89,13 @@ pub fn Secret.left_after(self, shown: Rounds) -> Reserves? {
   cost = cost_of(shown.current)
   if began.covers(cost) { began.minus(cost) } else { none }
 }
+
+// The weak spot in the round that follows these, which the secret has to pay for.
+pub fn Secret.weak_spot_after(self, earlier: [List<Danced>]) -> Muscle {
+  claim every muscle: Muscle {
+    @rested_amount(earlier, result) <= @rested_amount(earlier, muscle)
+  }
+
+  began = @rested_after(earlier) else panic("the secret pays for the earlier rounds")
+  began.weakest()
+}

@@ -1,29 +1,45 @@
-// A guess at a dancer's weak spot, from their substitutions. Unlike the estimate, it can be fooled.
+// A guess at a dancer's weak spot in the current round, from their substitutions in every round.
+// Unlike the estimate, it can be fooled.
 import random
-import ./deals { Deal }
 import ./estimate
 import ./reserves { Muscle, Reserves }
-import ./steps { Danced, can_pay }
+import ./rests
+import ./rounds { Rounds }
+import ./secrets { Secret }
+import ./steps { Danced }
 
 // A muscle is named as the weak spot once it's this likely, which is just above a toss-up.
 const enough_to_suspect = 0.55
 
-// `weights` says how well each of the possible deals explains the substitutions.
-pub data Suspicion { deals: List<Deal>, weights: List<F64> }
+// For each possible secret, this has how well it explains the substitutions, and the weak spot that
+// it would mean.
+pub data Suspicion { secrets: List<Secret>, weights: List<F64>, weak_spots: List<Muscle> }
 
-pub fn Suspicion.new(shown: [Danced]) -> Suspicion {
-  // No bluff takes the true deal off the list.
-  claim every deal: Deal { result.deals.has(deal) == can_pay(deal, shown) }
+pub fn Suspicion.new(shown: Rounds) -> Suspicion {
+  // No bluff takes the true secret off the list.
+  claim every secret: Secret { result.secrets.has(secret) == secret.explains(shown) }
 
-  deals = estimate.possible_deals(shown)
-  Suspicion { deals, weights: deals.map(deal => likelihood(deal, shown)) }
+  possible = estimate.possible_secrets(shown)
+  weights = possible.map(secret => likelihood(secret, shown))
+  weak_spots = possible.map(secret => secret.weak_spot_after(shown.earlier))
+  Suspicion { secrets: possible, weights, weak_spots }
+}
+
+fn likelihood(secret: Secret, shown: Rounds) -> F64 {
+  var left: Reserves = secret.dealt, weight = 1.0
+  for round, steps in shown.earlier {
+    weight *= weigh_and_spend(steps, edit left)
+    left = rests.rested(left, secret.tended[round])
+  }
+
+  weight * weigh_and_spend(shown.current, edit left)
 }
 
 // Dancers tend to move work from a tired muscle to a fresher one. Any substitution may be a bluff,
 // so none of them brings this to 0.
-fn likelihood(deal: Deal, shown: [Danced]) -> F64 {
-  var left: Reserves = deal, weight = 1.0
-  for danced in shown {
+fn weigh_and_spend(steps: [Danced], edit left: Reserves) -> F64 {
+  var weight = 1.0
+  for danced in steps {
     if danced.role is :replacing(asked) {
       spared = F64(left.in_muscle(asked.muscle))
       used = F64(left.in_muscle(danced.step.muscle))
@@ -36,11 +52,11 @@ fn likelihood(deal: Deal, shown: [Danced]) -> F64 {
   weight
 }
 
-// The chance that this muscle was dealt the least.
+// The chance that this muscle had least when the round began.
 fn Suspicion.chance(self, muscle: Muscle) -> F64 {
   var weight = 0.0
-  for at, deal in @deals {
-    if deal.weakest() == muscle { weight += @weights[at] }
+  for at, weak_spot in @weak_spots {
+    if weak_spot == muscle { weight += @weights[at] }
   }
 
   weight / @weights.sum()
@@ -51,17 +67,21 @@ pub fn Suspicion.weak_spot(self) -> Muscle? {
 }
 
 // Whether this muscle was the guess after any of the dancer's moves.
-pub fn was_ever_suspected(shown: [Danced], muscle: Muscle) -> Bool {
-  for at, danced in shown {
+pub fn was_ever_suspected(shown: Rounds, muscle: Muscle) -> Bool {
+  steps = shown.current
+  var so_far = Rounds { earlier: shown.earlier }
+  for at, danced in steps {
+    so_far.current.push(danced)
+
     // An answer is judged as a whole, and the next step that's danced after one is an added step.
-    ends_move = danced.role is :added or at == shown.size - 1 or shown[at + 1].role is :added
-    if ends_move and Suspicion.new(shown[..at + 1]).weak_spot() == muscle { return true }
+    ends_move = danced.role is :added or at == steps.size - 1 or steps[at + 1].role is :added
+    if ends_move and Suspicion.new(so_far).weak_spot() == muscle { return true }
   }
 
   false
 }
 
-// Picks a deal, each as often as it's suspected.
-pub fn Suspicion.draw(self, edit rng: random.Rng) -> Deal {
-  @deals[rng.weighted(@weights) else panic("the dancer's own deal has some weight")]
+// Picks a secret, each as often as it's suspected.
+pub fn Suspicion.draw(self, edit rng: random.Rng) -> Secret {
+  @secrets[rng.weighted(@weights) else panic("the dancer's own secret has some weight")]
 }

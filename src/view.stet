@@ -2,15 +2,9 @@
 // from a View, which has no place for the other dancer's reserves.
 import ./duel { Duel, Floor, Side }
 import ./reserves { Reserves }
-import ./steps { Danced }
+import ./rounds { Rounds }
 
-pub data View {
-  side: Side,
-  left: Reserves,
-  shown: List<Danced>,
-  other_shown: List<Danced>,
-  floor: Floor,
-}
+pub data View { side: Side, left: Reserves, shown: Rounds, other_shown: Rounds, floor: Floor }
 
 pub fn View.new(duel: Duel, side: Side) -> View {
   claim result.side == side
