@@ -11,8 +11,7 @@ import ./steps { Danced }
 // A muscle is named as the weak spot once it's this likely, which is just above a toss-up.
 const enough_to_suspect = 0.55
 
-// For each possible secret, this has how well it explains the substitutions, and the weak spot that
-// it would mean.
+// For each possible secret, this has how likely it seems, and the weak spot that it would mean.
 pub data Suspicion { secrets: List<Secret>, weights: List<F64>, weak_spots: List<Muscle> }
 
 pub fn Suspicion.new(shown: Rounds) -> Suspicion {
@@ -29,11 +28,19 @@ fn likelihood(secret: Secret, shown: Rounds) -> F64 {
   var left: Reserves = secret.dealt, weight = 1.0
   for round, steps in shown.earlier {
     weight *= weigh_and_spend(steps, edit left)
+    weight *= chance_of_tending(secret.tended[round], left)
     left = rests.rested(left, secret.tended[round])
   }
 
   weight * weigh_and_spend(shown.current, edit left)
 }
+
+// Dancers mostly tend a tired muscle, but may tend any.
+fn chance_of_tending(muscle: Muscle, left: Reserves) -> F64 {
+  need(left.in_muscle(muscle)) / Muscle.all.sum(choice => need(left.in_muscle(choice)))
+}
+
+fn need(amount_left: Int) -> F64 { 1.0 / F64(amount_left + 10).powi(2) }
 
 // Dancers tend to move work from a tired muscle to a fresher one. Any substitution may be a bluff,
 // so none of them brings this to 0.
@@ -66,10 +73,11 @@ pub fn Suspicion.weak_spot(self) -> Muscle? {
   Muscle.all.first_where(muscle => @chance(muscle) >= enough_to_suspect)
 }
 
-// Whether this muscle was the guess after any of the dancer's moves.
+// Whether this muscle was the guess when the current round began, or after any move in it.
 pub fn was_ever_suspected(shown: Rounds, muscle: Muscle) -> Bool {
   steps = shown.current
   var so_far = Rounds { earlier: shown.earlier }
+  if Suspicion.new(so_far).weak_spot() == muscle { return true }
   for at, danced in steps {
     so_far.current.push(danced)
 

@@ -1,3 +1,4 @@
+import ./helpers { spending }
 import ./steps { Step }
 
 fn swapped(asked: Step, step: Step) -> Danced { Danced { step, role: :replacing(asked) } }
@@ -25,4 +26,41 @@ test "no bluff outweighs what the steps prove" {
   shown =
     List.filled(10, Danced { step: :tap, role: :added }) + List.filled(4, swapped(:tap, :sway))
   expect in_first_round(shown).chance(:legs) == 0.0
+}
+
+test "a rest by itself raises no suspicion" {
+  expect Suspicion.new(Rounds { earlier: List.filled(each(1, 2), List<Danced>()) }).weak_spot()
+    is none
+}
+
+test "the suspicion is of the current round's weak spot, and not of the deal's" {
+  steps = spending(34, 18, 0)
+  expect in_first_round(steps).weak_spot() == :hands
+
+  // Only tended hands could pay for this, and then the legs began the round with 15 at most.
+  expect Suspicion.new(Rounds { earlier: [steps], current: spending(0, 0, 22) }).chance(:legs)
+    == 1.0
+}
+
+test "a substitution still counts after a rest" {
+  expect Suspicion.new(Rounds { earlier: [[swapped(:sway, :tap)]] }).weak_spot() == :back
+}
+
+test "a dancer is thought likeliest to have tended the most tired muscle" {
+  suspicion = Suspicion.new(Rounds { earlier: [spending(18, 18, 8)] })
+  likeliest = suspicion.weights.find_max_by(weight => weight) else panic("no secret fits")
+  expect suspicion.secrets[likeliest].tended == [:hands]
+}
+
+test "a suspicion at a round's start was held in that round" {
+  answer = List.filled(4, swapped(:chime, :sway))
+  shown = Rounds { earlier: [[swapped(:sway, :tap), swapped(:sway, :chime)]], current: answer }
+  expect Suspicion.new(shown).weak_spot() == :hands
+  expect was_ever_suspected(shown, :back)
+}
+
+test "a suspicion from an earlier round wasn't held in this one" {
+  shown = Rounds { current: spending(34, 18, 0) }
+  expect was_ever_suspected(shown, :hands)
+  expect not was_ever_suspected(shown.after_rest(), :hands)
 }
