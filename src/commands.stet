@@ -1,10 +1,11 @@
 // Reads what the player types. Whether a move is allowed is for the duel to say.
 import ./duel { Move }
+import ./reserves { Muscle }
 import ./steps { Step }
 
-pub type Command = move(Move) | list_steps | help | quit
+pub type Command = move(Move) | tend(Muscle) | list_steps | help | quit
 
-pub type Mistake = unknown_command | no_such_position | repeated_position
+pub type Mistake = unknown_command | no_such_position | repeated_position | no_such_muscle
 
 pub fn parse(line: Str, sequence: [Step]) -> Command {
   claim never panics
@@ -15,6 +16,8 @@ pub fn parse(line: Str, sequence: [Step]) -> Command {
   match words {
     ["match" | "m"] => :move(:answer(sequence))
     ["yield" | "y"] => :move(:yield)
+    ["tend" | "t", word] if parse_muscle(word) is some(muscle) => :tend(muscle)
+    ["tend", ..] => fail Mistake.no_such_muscle
     ["steps"] => :list_steps
     ["help" | "h" | "?"] => :help
     ["quit" | "q"] => :quit
@@ -26,6 +29,10 @@ pub fn parse(line: Str, sequence: [Step]) -> Command {
 fn parse_step(word: Str) -> Step {
   Step.all.first_where(step => word == step.name or word == step.name.first_bytes(1))
     else fail Mistake.unknown_command
+}
+
+fn parse_muscle(word: Str) -> Muscle? {
+  Muscle.all.first_where(muscle => word == muscle.name or word == muscle.name.first_bytes(1))
 }
 
 // Reads pairs such as "1 sway 3 ring". The rest of the sequence is matched.

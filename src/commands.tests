@@ -12,6 +12,16 @@ test "case and spacing don't matter" {
   expect parse("Y", asked) == :move(:yield)
 }
 
+test "a muscle is tended by name or by first letters, in any case" {
+  muscle = each(Muscle.all)
+  line = "{each("tend", "t")} {each(muscle.name, muscle.name.first_bytes(1))}"
+  expect parse(line, []) == :tend(muscle) and parse(line.upper_ascii(), []) == :tend(muscle)
+}
+
+test "`tend` needs just one muscle" {
+  expect parse(each("tend", "tend feet", "tend legs back"), []) fails :no_such_muscle
+}
+
 test "a line with any mistake in it isn't a move" {
   expect parse(each("", "dance", "1", "1 sway 2", "tap sway", "1 é"), asked) fails :unknown_command
   expect parse(each("0 tap", "4 tap", "-9223372036854775808 tap"), asked) fails :no_such_position

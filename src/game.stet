@@ -93,13 +93,18 @@ pub fn Game.respond(edit self, line: Str) -> Text {
     == (@contest.duel.floor.stage is :finished
       or commands.parse(line, was.floor.sequence) returns :quit)
 
-  command = commands.parse(line, @contest.duel.floor.sequence) catch e { return screen.mistake(e) }
+  stage = @contest.duel.floor.stage
+  command = commands.parse(line, @contest.duel.floor.sequence) catch e {
+    return screen.mistake(e, stage)
+  }
+
   var lines = List<Text>()
   match command {
     :move(move) => {
       @contest.move_player(move) catch e { return screen.refusal(e, @contest.duel.floor) }
       lines.push(screen.narrate(@contest.duel.history[@contest.duel.history.size - 1]))
     }
+    :tend(_) => return screen.out_of_place(stage)
     :list_steps => lines.push(screen.step_list())
     :help => lines.push(screen.help())
     :quit => @has_quit = true

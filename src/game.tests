@@ -20,6 +20,8 @@ test "each mistake is explained, and changes nothing" {
     ("2 tap", "The sequence has no step with that number."),
     ("1 tap 1 chime", "Give each number only once."),
     ("1 leap", "A substitute has to be just as difficult, so leap can't replace sway."),
+    ("tend legs", "That's for a rest. Type `match`, a number and its substitute, or `yield`."),
+    ("tend", "That's for a rest. Type `match`, a number and its substitute, or `yield`."),
   ] {
     expect game.respond(line) == message
     expect game.contest.duel == begun().contest.duel

@@ -3,7 +3,7 @@ import ./answers
 import ./commands { Mistake }
 import ./dancer { Dancer }
 import ./deals
-import ./duel { Floor, Move, Played, Refusal, Side, rounds_to_win }
+import ./duel { Floor, Move, Played, Refusal, Side, Stage, rounds_to_win }
 import ./estimate
 import ./reserves { Muscle, Reserves }
 import ./rounds { Rounds }
@@ -236,10 +236,20 @@ fn ask_for_step(view: View) -> Text {
   lines.join("\n")
 }
 
-pub table mistake(kind: Mistake) -> Str {
-  :unknown_command   => "That isn't a command. Type `help` to see them."
-  :no_such_position  => "The sequence has no step with that number."
-  :repeated_position => "Give each number only once."
+pub fn mistake(kind: Mistake, stage: Stage) -> Text {
+  match kind {
+    :unknown_command => "That isn't a command. Type `help` to see them."
+    :no_such_position => "The sequence has no step with that number."
+    :repeated_position => "Give each number only once."
+    :no_such_muscle => out_of_place(stage)
+  }
+}
+
+// Refuses `tend` during a round.
+pub table out_of_place(stage: Stage) -> Str {
+  :answering => "That's for a rest. Type `match`, a number and its substitute, or `yield`."
+  :adding    => "That's for a rest. Type the name of a step, or `yield`."
+  :finished  => "The duel is over."
 }
 
 pub fn refusal(reason: Refusal, floor: Floor) -> Text {
