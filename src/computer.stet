@@ -3,7 +3,7 @@ import random
 import ./answers { Answer }
 import ./duel { Move }
 import ./rehearsal { Imagined, Rehearsal, mover_wins, strain }
-import ./reserves { Reserves }
+import ./reserves { Muscle, Reserves }
 import ./rules
 import ./steps { Danced, Step, can_pay }
 import ./suspicion { Suspicion }
@@ -66,6 +66,8 @@ pub fn take_turn(view: View, effort: Int, edit rng: random.Rng) -> List<Move> us
     :yield => [:yield]
   }
 }
+
+pub fn muscle_to_tend(view: View) -> Muscle uses nothing { view.left.weakest() }
 
 spec fn Plan.is_legal(self, view: View) -> Bool {
   match self {

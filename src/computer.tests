@@ -5,12 +5,17 @@ import ./reserves { Muscle }
 import ./rounds { Rounds }
 
 // Plays to the finish against a player who dances for as long as they can. A careless one picks
-// any step, and a thrifty one the cheapest. A move that's refused fails the test.
+// any step, and a thrifty one the cheapest. Both tend their weakest muscle. A move that's refused
+// fails the test.
 fn play_out(seed: Int, is_thrifty: Bool, effort: Int) -> Duel {
   var rng = random.new(seed)
   opener = if seed % 2 == 0 { Side.player } else { Side.computer }
   var duel = Duel(deals.draw(edit rng), deals.draw(edit rng), opener)
   while duel.floor.stage is not :finished {
+    if duel.floor.stage is :resting {
+      duel.rest(duel.player.left.weakest(), muscle_to_tend(View(duel, :computer)))
+    }
+
     view = View(duel, duel.floor.turn)
     moves: List<Move> = if view.side is :computer {
       take_turn(view, effort, edit rng)

@@ -3,6 +3,7 @@
 import random
 import ./computer
 import ./duel { Duel, Floor, Move }
+import ./reserves { Muscle }
 import ./view { View }
 
 pub type Contest { pub readonly duel: Duel, pub readonly effort: Int, pub readonly rng: random.Rng }
@@ -13,7 +14,9 @@ pub type Contest { pub readonly duel: Duel, pub readonly effort: Int, pub readon
   // it, or touches its generator.
   claim every method {
     earlier = old @duel.history.size
-    if (old @duel.floor.turn) is :computer {
+    if (old @duel.floor.stage) is :resting {
+      identical(@rng, old @rng) and @duel.history.size == earlier
+    } else if (old @duel.floor.turn) is :computer {
       if decide(View(old @duel, :computer), old @effort, old @rng) returns decision {
         identical(@rng, decision.rng)
           and @duel.history.size == earlier + decision.moves.size
@@ -36,13 +39,13 @@ pub fn Contest.new(take duel: Duel, effort: Int, take rng: random.Rng) -> Contes
 }
 
 pub fn Contest.move_player(edit self, move: Move) {
-  proved require @duel.floor.turn is :player
+  proved require @duel.floor.turn is :player and @duel.floor.stage is not :resting
 
   @duel.play(move)
 }
 
 pub fn Contest.take_computers_turn(edit self) {
-  proved require @duel.floor.turn is :computer and @duel.floor.stage is not :finished
+  proved require @duel.floor.turn is :computer and @duel.floor.stage is :answering | :adding
 
   // So the type's claim about this decision applies to every turn.
   claim decide(View(old @duel, :computer), old @effort, old @rng) returns _
@@ -52,8 +55,14 @@ pub fn Contest.take_computers_turn(edit self) {
   play_turn(edit @duel, decision.moves) catch _ { panic("the computer only chooses legal moves") }
 }
 
+pub fn Contest.rest(edit self, player_tends: Muscle) {
+  proved require @duel.floor.stage is :resting
+
+  @duel.rest(player_tends, computer.muscle_to_tend(View(@duel, :computer)))
+}
+
 fn play_turn(edit duel: Duel, moves: [Move]) {
-  proved require duel.floor.turn is :computer and duel.floor.stage is not :finished
+  proved require duel.floor.turn is :computer and duel.floor.stage is :answering | :adding
   proved require is_between_computers_turns(duel.floor)
   proved require computer.is_legal_turn(moves, duel.floor.sequence, duel.computer.left)
 
@@ -83,7 +92,7 @@ fn decide(view: View, effort: Int, take rng: random.Rng) -> Decision {
 // Two contests that differ in the player's deal and reserves get the same turn from the computer,
 // and leave it in the same state of mind. Nothing has to call this.
 pub fn never_peeks(edit a: Contest, edit b: Contest) -> ProofOnly<Bool> fails nothing {
-  proved require a.duel.floor.turn is :computer and a.duel.floor.stage is not :finished
+  proved require a.duel.floor.turn is :computer and a.duel.floor.stage is :answering | :adding
   proved require a.duel.floor == b.duel.floor and a.duel.history == b.duel.history
   proved require a.duel.computer == b.duel.computer and a.duel.player.shown == b.duel.player.shown
   proved require a.effort == b.effort and identical(a.rng, b.rng)

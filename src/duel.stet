@@ -1,7 +1,8 @@
-// The rules of a duel. The player's moves and the computer's all go through `Duel.play`.
+// The rules of a duel. The player's moves and the computer's all go through `Duel.play`, and their
+// rests through `Duel.rest`.
 import ./dancer { Dancer, TooTired }
 import ./deals { Deal }
-import ./reserves { Reserves }
+import ./reserves { Muscle, Reserves }
 import ./rounds { Rounds }
 import ./rules
 import ./secrets { Secret }
@@ -18,7 +19,7 @@ pub fn Side.other(self) -> Side {
 }
 
 // A turn is an answer and then an added step. A round opens with nothing to answer.
-pub type Stage = answering | adding | finished
+pub type Stage = answering | adding | resting | finished
 
 pub type Move = answer(List<Step>) | add(Step) | yield
 
@@ -54,6 +55,10 @@ pub type Duel {
   claim @floor.round_winners.size <= 3
   // Nobody is asked to answer nothing.
   claim if @floor.stage is :answering { not @floor.sequence.is_empty() }
+  // Each dancer has had just one rest between each two rounds.
+  claim @player.shown.earlier.size == rules.rounds_begun(@floor) - 1
+  claim @computer.shown.earlier.size == rules.rounds_begun(@floor) - 1
+  claim if @floor.stage is :resting { @floor.sequence.is_empty() }
   // Every move spends a step or a round, so a duel can't go on forever.
   claim @history.size
     <= @player.shown.step_count() + @computer.shown.step_count() + @floor.round_winners.size
@@ -149,8 +154,8 @@ pub fn Duel.play(edit self, move: Move) {
     refusal(move, old @floor, (old self).dancer(mover).left) == reason
   }
 
-  // Nobody is ever stuck.
-  claim if move is :yield and (old @floor.stage) is not :finished { succeeds }
+  // Nobody is ever stuck in a round.
+  claim if move is :yield and (old @floor.stage) is :answering | :adding { succeeds }
 
   if refusal(move, @floor, @dancer(@floor.turn).left) is some(reason) { fail reason }
   was = @floor
@@ -161,6 +166,20 @@ pub fn Duel.play(edit self, move: Move) {
   }
 
   @history.push(Played { move, was, now: @floor })
+}
+
+// Both dancers rest at once, and the next round begins. The history is public, so it leaves this
+// out.
+pub fn Duel.rest(edit self, player_tends: Muscle, computer_tends: Muscle) {
+  proved require @floor.stage is :resting
+
+  claim @player.has_rested(old @player, player_tends)
+  claim @computer.has_rested(old @computer, computer_tends)
+  claim @floor == Floor { ..old @floor, stage: :adding } and @history == old @history
+
+  @player.rest(player_tends)
+  @computer.rest(computer_tends)
+  @floor.stage = :adding
 }
 
 // Why a dancer who has this much left can't make a move, or none if they can.
@@ -214,10 +233,10 @@ fn Duel.perform(edit self, steps: [Danced]) {
 
 // The dancer who yields keeps the turn, and so opens the next round.
 fn Duel.yield_round(edit self) {
-  proved require @floor.stage is not :finished
+  proved require @floor.stage is :answering | :adding
 
   winner = @floor.turn.other()
   @floor.round_winners.push(winner)
   @floor.sequence.clear()
-  @floor.stage = if @floor.rounds_won(winner) == rounds_to_win { :finished } else { :adding }
+  @floor.stage = if @floor.rounds_won(winner) == rounds_to_win { :finished } else { :resting }
 }

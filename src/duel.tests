@@ -1,13 +1,18 @@
 import ./reserves { Reserves }
 
-// The player opens, and is weak in the legs. The computer is weak in the hands.
+// The player opens, and is weak in the legs. The computer is weak in the hands. Each tends that
+// muscle at any rest that a move follows.
 fn after(moves: [Move]) -> Duel {
   var duel = Duel.new(
     Reserves { legs: 12, back: 40, hands: 38 },
     Reserves { legs: 40, back: 38, hands: 12 },
     :player,
   )
-  for move in moves { duel.play(move) }
+  for move in moves {
+    if duel.floor.stage is :resting { duel.rest(:legs, :hands) }
+    duel.play(move)
+  }
+
   duel
 }
 
@@ -19,13 +24,23 @@ test "a substitute pays extra once, and stays in the sequence" {
 }
 
 test "a dancer may yield before or after answering, and opens the next round" {
-  expected = Floor { turn: :computer, round_winners: [:player] }
-  expect after([:add(:tap), :yield]).floor == expected
-  expect after([:add(:tap), :answer([:tap]), :yield]).floor == expected
+  var duel = each(after([:add(:tap), :yield]), after([:add(:tap), :answer([:tap]), :yield]))
+  expect duel.floor == Floor { turn: :computer, stage: :resting, round_winners: [:player] }
+  duel.rest(:legs, :hands)
+  expect duel.floor == Floor { turn: :computer, round_winners: [:player] }
+}
+
+test "no move is made at a rest, and each dancer tends their own choice" {
+  var duel = after([:add(:leap), :yield])
+  expect duel.play(each(Move.yield, Move.add(:tap), Move.answer([]))) fails :wrong_stage
+  duel.rest(:legs, :back)
+  expect duel.player.left == Reserves { legs: 24, back: 43, hands: 41 }
+  expect duel.computer.left == Reserves { legs: 44, back: 45, hands: 16 }
 }
 
 test "the second round won ends the duel" {
   var duel = after([:yield, :add(:tap), :yield])
+  duel.rest(:legs, :hands)
   expect duel.floor.stage == :adding
   duel.play(:yield)
   expect duel.floor.stage == :finished

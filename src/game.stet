@@ -30,10 +30,12 @@ pub fn Game.new(seed: u32, effort: Int = computer.full_effort) -> Game {
 
 pub fn Game.is_over(self) -> Bool { @has_quit or @contest.duel.floor.stage is :finished }
 
-// Whether it's the player's turn, and they have something to decide.
+// Whether the player has something to decide, at a rest or on their own turn.
 pub spec fn Game.awaits_player(self) -> Bool {
   duel = @contest.duel
-  not @is_over() and duel.floor.turn is :player and rules.has_a_dance(duel.floor, duel.player.left)
+  not @is_over()
+    and (duel.floor.stage is :resting
+      or (duel.floor.turn is :player and rules.has_a_dance(duel.floor, duel.player.left)))
 }
 
 // Whether this is the only move that the player has.
@@ -62,7 +64,8 @@ pub fn Game.begin(edit self) -> Text {
 
 pub fn Game.respond(edit self, line: Str) -> Text {
   // On the computer's turn, a line would move for it, and a refusal would name its reserves.
-  require not @is_over() and @contest.duel.floor.turn is :player
+  require not @is_over()
+  require @contest.duel.floor.turn is :player or @contest.duel.floor.stage is :resting
   proved require @awaits_player()
 
   spec was = old @contest.duel
@@ -80,10 +83,14 @@ pub fn Game.respond(edit self, line: Str) -> Text {
         and typed == move)
   }
 
-  // A move that's allowed is made. Any other line changes nothing in the duel.
+  // A move that's allowed is made, and at a rest the muscle that's named is tended. Any other line
+  // changes nothing in the duel.
   claim if commands.parse(line, was.floor.sequence) returns :move(move)
       and rules.allows(move, was.floor, was.player.left) {
     @contest.duel.history.get(was.history.size) is some(played) and played.move == move
+  } else if was.floor.stage is :resting
+      and commands.parse(line, was.floor.sequence) returns :tend(muscle) {
+    @contest.duel.player.secret.tended == was.player.secret.tended + [muscle]
   } else {
     identical(@contest, old @contest)
   }
@@ -101,10 +108,15 @@ pub fn Game.respond(edit self, line: Str) -> Text {
   var lines = List<Text>()
   match command {
     :move(move) => {
+      if stage is :resting { return screen.out_of_place(stage) }
       @contest.move_player(move) catch e { return screen.refusal(e, @contest.duel.floor) }
       lines.push(screen.narrate(@contest.duel.history[@contest.duel.history.size - 1]))
     }
-    :tend(_) => return screen.out_of_place(stage)
+    :tend(muscle) => {
+      if stage is not :resting { return screen.out_of_place(stage) }
+      lines.push(screen.narrate_rest(muscle, View(@contest.duel, :player)))
+      @contest.rest(muscle)
+    }
     :list_steps => lines.push(screen.step_list())
     :help => lines.push(screen.help())
     :quit => @has_quit = true
@@ -139,7 +151,7 @@ fn Game.play_on(edit self) {
   claim (old @contest.duel.history).is_prefix_of(@contest.duel.history)
   claim if (old self).is_over() or (old self).awaits_player() { identical(self, old self) }
 
-  while not @is_over() {
+  while not @is_over() and @contest.duel.floor.stage is not :resting {
     invariant if (old self).is_over() or (old self).awaits_player() { identical(self, old self) }
 
     view = View(@contest.duel, @contest.duel.floor.turn)
@@ -154,7 +166,7 @@ fn Game.play_on(edit self) {
 }
 
 fn can_dance(view: View) -> Bool {
-  proved require view.floor.stage is not :finished and view.left.covers(Reserves {})
+  proved require view.floor.stage is :answering | :adding and view.left.covers(Reserves {})
 
   claim result == rules.has_a_dance(view.floor, view.left)
 

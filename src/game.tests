@@ -37,7 +37,14 @@ test "a substitution is told and paid for" {
 }
 
 type Position = Int where 0 <= it <= 5
-type Typed = matching | swapping(Position, Step) | adding(Step) | yielding | other(Text)
+
+type Typed =
+  | matching
+  | swapping(Position, Step)
+  | adding(Step)
+  | yielding
+  | tending(Muscle)
+  | other(Text)
 
 fn Typed.line(self) -> Text {
   match self {
@@ -45,6 +52,7 @@ fn Typed.line(self) -> Text {
     :swapping(position, step) => "{position} {step.name}"
     :adding(step) => step.name
     :yielding => "yield"
+    :tending(muscle) => "tend {muscle.name}"
     :other(text) => text
   }
 }
@@ -56,9 +64,11 @@ test "a line either makes a move or leaves the duel alone" (seed: u32, input: Li
     if game.is_over() { break }
     before = game.contest.duel
     reply = game.respond(typed.line())
-    has_moved = ["You answer", "You add", "You lower"].any(start => reply.starts_with(start))
+    has_moved =
+      ["You answer", "You add", "You lower", "You tend"].any(start => reply.starts_with(start))
     expect has_moved == (game.contest.duel != before)
-    expect game.is_over() or game.contest.duel.floor.turn is :player
+    floor = game.contest.duel.floor
+    expect game.is_over() or floor.turn is :player or floor.stage is :resting
   }
 }
 
@@ -101,14 +111,97 @@ test "the finish remembers a weak spot that the rival found and then lost" {
     .contains("Your weak spot was your hands, and your rival found it, but then lost track of it.")
 }
 
-test "a player who can't dance yields without being asked" {
-  var game = begun(), reply = ""
-  for line in ["m", "sway", "m", "kick", "m", "leap", "m", "vault", "m", "flip"] {
-    reply = game.respond(line)
+test "a player who can't dance yields without being asked, but is asked at the rest" {
+  var forced = List<Text>()
+  for seed in 0..10 {
+    var game = Game(u32(seed), 2), rng = random.new(seed)
+    _ = game.begin()
+    while not game.is_over() {
+      reply = game.respond(legal_line(game.contest.duel, edit rng))
+      if reply.contains("You haven't the strength for any answer.\nYou lower your blades") {
+        expect game.is_over() or reply.ends_with(rest_question)
+        forced.push(reply)
+      }
+    }
   }
 
-  expect reply.contains("You haven't the strength for any answer.\nYou lower your blades")
-  expect reply.contains("=== Round 3: you 1, rival 1 ===")
+  expect forced.any(reply => reply.contains("=== Rest: you 1, rival 1 ==="))
+}
+
+const rest_question = "\nYour rest? Type `tend legs`, `tend back` or `tend hands`."
+
+// The player is dealt 40/36/14, opens, and yields at once. The rival is dealt 13/41/36.
+fn at_a_rest() -> Game {
+  var game = Game(2)
+  _ = game.begin()
+  _ = game.respond("yield")
+  game
+}
+
+test "a round that doesn't end the duel is followed by a rest" {
+  var game = Game(2)
+  _ = game.begin()
+  expect game.respond("tend legs") == "That's for a rest. Type the name of a step, or `yield`."
+  expect game.respond("yield") == """
+    You lower your blades, and yield the round.
+
+    === Rest: you 0, rival 1 ===
+
+                                      legs    back   hands
+      You have                          40      36      14
+      Your rival thinks you have      8-45    8-45    8-45
+      Your rival may have             8-45    8-45    8-45
+
+      choice       would leave you (legs/back/hands)
+      tend legs    45/40/18
+      tend back    44/45/18
+      tend hands   44/40/30
+    Your rest? Type `tend legs`, `tend back` or `tend hands`.
+    """
+}
+
+test "whatever is tended, the estimates are the same, and whoever yielded opens" {
+  (line, gain, left) = each(
+    ("tend legs", "legs, and gain 5/4/4", "45      40      18"),
+    ("T B", "back, and gain 4/9/4", "44      45      18"),
+    ("tend hands", "hands, and gain 4/4/16", "44      40      30"),
+  )
+  var game = at_a_rest()
+  expect game.respond(line).starts_with("""
+    You tend your {gain}.
+    Your rival has rested too.
+
+    === Round 2: you 0, rival 1 ===
+
+                                      legs    back   hands
+      You have                          {left}
+      Your rival thinks you have     12-45   12-45   12-45
+      Your rival may have            12-45   12-45   12-45
+
+      difficulty 1:
+    """)
+  rested = game.contest.duel
+  expect game.respond(line) == "That's for a rest. Type the name of a step, or `yield`."
+  expect game.contest.duel == rested
+  expect game.respond("yield")
+    .contains("round.\n\n=== Your rival wins the duel: you 0, rival 2 ===")
+}
+
+test "at a rest, any other line is refused, and changes nothing" {
+  var game = at_a_rest()
+  line =
+    each("leap", "l", "match", "yield", "tend", "tend feet", "tend legs back", "t", "1 tap", "")
+  expect game.respond(line)
+    == "That won't do at a rest. Type `tend legs`, `tend back` or `tend hands`."
+  expect game.contest.duel == at_a_rest().contest.duel
+}
+
+test "at a rest, `help` and `steps` are followed by the prompt again" {
+  var game = at_a_rest()
+  prompt = screen.prompt(View(game.contest.duel, :player))
+  expect prompt.ends_with(rest_question)
+  expect game.respond("help") == "{screen.help()}\n{prompt}"
+  expect game.respond("steps") == "{screen.step_list()}\n{prompt}"
 }
 
 fn Game.with_duel(self, take duel: Duel) -> Game {
@@ -148,16 +241,24 @@ test "a player is asked for as long as any step can be paid for" {
   }
 }
 
-// The same duel, had one dancer been dealt something else that pays for their steps.
+// The same duel, had one dancer been dealt and tended something else that pays for their steps.
 fn redealt(duel: Duel, side: Side, edit rng: random.Rng) -> Duel {
   secret = rng.choice(estimate.possible_secrets(duel.dancer(side).shown)) else panic("no deal fits")
   opener = duel.history.first()?.was.turn else duel.floor.turn
-  var again = match side {
-    :player => Duel(secret.dealt, duel.computer.secret.dealt, opener)
-    :computer => Duel(duel.player.secret.dealt, secret.dealt, opener)
+  (players, computers) = match side {
+    :player => (secret, duel.computer.secret)
+    :computer => (duel.player.secret, secret)
   }
 
-  for played in duel.history { again.play(played.move) }
+  var again = Duel(players.dealt, computers.dealt, opener)
+  for played in duel.history {
+    again.play(played.move)
+    rest = again.player.secret.tended.size
+    if again.floor.stage is :resting and rest < players.tended.size {
+      again.rest(players.tended[rest], computers.tended[rest])
+    }
+  }
+
   again
 }
 
@@ -166,6 +267,8 @@ fn legal_line(duel: Duel, edit rng: random.Rng) -> Text {
   (sequence, left) = (duel.floor.sequence, duel.player.left)
   lines: List<Text> = if duel.floor.stage is :answering {
     answers.affordable(sequence, left).map(answer => commands.spell_answer(sequence, answer.steps))
+  } else if duel.floor.stage is :resting {
+    Muscle.all.map(muscle => "tend {muscle.name}")
   } else {
     answers.additions(sequence, left).map(step => "{step.name}")
   }
@@ -178,7 +281,9 @@ test "no reply before the finish depends on the computer's reserves" {
   var game = Game(u32(seed), 2), rng = random.new(seed)
   _ = game.begin()
   while not game.is_over() {
-    for line in ["help", "steps", "?!", "match", "1 leap", "vault", "tap", "yield"] {
+    for line in [
+      "help", "steps", "?!", "match", "1 leap", "vault", "tap", "yield", "t l", "t b", "t h",
+    ] {
       var real = copy game, other = game.with_duel(redealt(game.contest.duel, :computer, edit rng))
       replies = (real.respond(line), other.respond(line))
       if real.contest.duel.history == other.contest.duel.history and not real.is_over() {
@@ -210,6 +315,7 @@ test "in every round, the computer's moves don't depend on the player's reserves
     }
 
     if ours == theirs {
+      expect game.contest.duel.computer == other.contest.duel.computer
       expect game.contest.rng.stand_in() == other.contest.rng.stand_in()
     }
   }
@@ -249,12 +355,23 @@ test "whenever the duel ends, the finish agrees with the guesses that were shown
   seed = each(0..200)
   var game = Game(u32(seed), 2), rng = random.new(seed)
   var reply = game.begin(), guesses = List<Muscle?>()
-  weak_spot = game.contest.duel.player.secret.dealt.weakest()
+  var weak_spot = game.contest.duel.player.left.weakest()
   while not game.is_over() {
-    guesses.push(eyed_in(reply))
+    is_resting = game.contest.duel.floor.stage is :resting
+    if is_resting {
+      expect eyed_in(reply) is none
+      guesses.push(Suspicion(game.contest.duel.player.shown).weak_spot())
+    } else {
+      guesses.push(eyed_in(reply))
+    }
+
     var quitter = copy game
     expect quitter.respond("quit").contains(true_verdict(weak_spot, guesses))
     reply = game.respond(legal_line(game.contest.duel, edit rng))
+    if is_resting {
+      weak_spot = game.contest.duel.player.left.weakest()
+      guesses.clear()
+    }
   }
 
   // No prompt follows the last move, so the guess that it led to isn't shown.

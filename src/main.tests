@@ -12,7 +12,7 @@ test "the steps are listed with both of their costs" with scenarios {
 
 test "yielding twice loses the duel" with scenarios {
   with_game(() => {
-    run = run_command("--seed 1", input: "yield\r\nyield")
+    run = run_command("--seed 1", input: "yield\r\ntend legs\r\nyield")
     expect run.exit_code == 0 and run.stderr == ""
     expect run.stdout.contains("=== Your rival wins the duel: you 0, rival 2 ===")
     expect run.stdout.ends_with("To dance this duel again, use --seed 1.\n")

@@ -36,7 +36,7 @@ pub spec fn is_legal(move: Move, floor: Floor) -> Bool {
   match move {
     :answer(answer) => floor.stage is :answering and is_answer_to(floor.sequence, answer)
     :add(step) => floor.stage is :adding and is_hard_enough(step, floor.sequence.size + 1)
-    :yield => floor.stage is not :finished
+    :yield => floor.stage is :answering | :adding
   }
 }
 
@@ -51,6 +51,10 @@ pub spec fn has_a_dance(floor: Floor, left: Reserves) -> Bool {
 }
 
 pub spec fn has_won(floor: Floor, side: Side) -> Bool { floor.round_winners.count_of(side) >= 2 }
+
+pub spec fn rounds_begun(floor: Floor) -> Int {
+  floor.round_winners.size + if floor.stage is :answering | :adding { 1 } else { 0 }
+}
 
 // What a move does to the sequence, the turn and the score.
 pub spec fn leads_to(move: Move, was: Floor, now: Floor) -> Bool {
@@ -68,7 +72,7 @@ pub spec fn leads_to(move: Move, was: Floor, now: Floor) -> Bool {
       now.sequence.is_empty()
         and now.turn == was.turn
         and now.round_winners == was.round_winners + [winner]
-        and if has_won(now, winner) { now.stage is :finished } else { now.stage is :adding }
+        and if has_won(now, winner) { now.stage is :finished } else { now.stage is :resting }
     }
   }
 }

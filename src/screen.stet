@@ -6,6 +6,7 @@ import ./deals
 import ./duel { Floor, Move, Played, Refusal, Side, Stage, rounds_to_win }
 import ./estimate
 import ./reserves { Muscle, Reserves }
+import ./rests
 import ./rounds { Rounds }
 import ./rules
 import ./steps { Step, is_cost_of }
@@ -60,10 +61,11 @@ pub fn step_list() -> Text {
   lines.join("\n")
 }
 
-// A step with its cost in legs, back and hands, as in "kick  3/1/0".
-fn priced(step: Step, cost: Reserves) -> Text {
-  "{step.name.pad_end(6)}{cost.legs}/{cost.back}/{cost.hands}"
-}
+// Amounts in legs, back and hands, as in "3/1/0".
+fn slashed(amounts: Reserves) -> Text { "{amounts.legs}/{amounts.back}/{amounts.hands}" }
+
+// A step with its cost, as in "kick  3/1/0".
+fn priced(step: Step, cost: Reserves) -> Text { "{step.name.pad_end(6)}{slashed(cost)}" }
 
 fn row(label: Str, cell: fn(Muscle) -> Text) -> Text {
   "  " + label.pad_end(28) + Muscle.all.map(muscle => cell(muscle).pad_start(8)).join("")
@@ -106,8 +108,16 @@ table description(step: Step) -> Str {
 
 pub fn narrate(played: Played) -> Text {
   told = move_text(played.was.turn, played.move, played.was.sequence)
-  opens_round = played.move is :yield and played.now.stage is not :finished
-  if opens_round { "{told}\n{round_heading(played.now)}" } else { told }
+  if played.now.stage is :resting { "{told}\n\n=== Rest: {score(played.now)} ===" } else { told }
+}
+
+// `view` is the player's, from just before the rest.
+pub fn narrate_rest(tended: Muscle, view: View) -> Text {
+  """
+    You tend your {tended.name}, and gain {slashed(rests.gain(view.left, tended))}.
+    Your rival has rested too.
+    {round_heading(view.floor)}
+    """
 }
 
 // Tells of moves that weren't typed. Any of the player's among them is a yield that was forced.
@@ -145,7 +155,12 @@ pub fn prompt(view: View) -> Text {
 
   claim standing(view) called
 
-  request = if view.floor.stage is :answering { ask_for_answer(view) } else { ask_for_step(view) }
+  request = match view.floor.stage {
+    :answering => ask_for_answer(view)
+    :resting => ask_for_rest(view.left)
+    :adding | :finished => ask_for_step(view)
+  }
+
   "\n{standing(view)}\n\n{request}"
 }
 
@@ -154,19 +169,19 @@ fn standing(view: View) -> Text {
   proved require estimate.is_possible(view.shown) and estimate.is_possible(view.other_shown)
 
   // What the rival thinks is put into words without a look at the player's reserves.
-  claim any inferences(shown, rivals_shown) returned inferred {
+  claim any inferences(shown, rivals_shown, _) returned inferred {
     shown == view.shown and rivals_shown == view.other_shown and result.ends_with(inferred)
   }
 
   [
     heading_row(),
     reserves_row("You have", view.left),
-    inferences(view.shown, view.other_shown),
+    inferences(view.shown, view.other_shown, view.floor.stage),
   ].join("\n")
 }
 
 // What can be told of each dancer from their steps alone.
-fn inferences(shown: Rounds, rivals_shown: Rounds) -> Text {
+fn inferences(shown: Rounds, rivals_shown: Rounds, stage: Stage) -> Text {
   proved require estimate.is_possible(shown) and estimate.is_possible(rivals_shown)
 
   claim estimate_row("Your rival thinks you have", shown) called
@@ -176,7 +191,7 @@ fn inferences(shown: Rounds, rivals_shown: Rounds) -> Text {
     estimate_row("Your rival thinks you have", shown),
     estimate_row("Your rival may have", rivals_shown),
   ]
-  if Suspicion(shown).weak_spot() is some(muscle) {
+  if stage is not :resting and Suspicion(shown).weak_spot() is some(muscle) {
     lines.push("  Your rival is eyeing your {muscle.name}.")
   }
 
@@ -236,7 +251,28 @@ fn ask_for_step(view: View) -> Text {
   lines.join("\n")
 }
 
+fn ask_for_rest(left: Reserves) -> Text {
+  choices = Muscle.all.map(muscle => rest_choice(muscle, left)).join("\n")
+  """
+      choice       would leave you (legs/back/hands)
+    {choices}
+    Your rest? Type `tend legs`, `tend back` or `tend hands`.
+    """
+}
+
+fn rest_choice(tended: Muscle, left: Reserves) -> Text {
+  // What's offered is what `Duel.rest` gives.
+  claim before slashed(offered) {
+    every muscle: Muscle {
+      offered.in_muscle(muscle) == rules.after_rest(left.in_muscle(muscle), muscle == tended)
+    }
+  }
+
+  "  tend {tended.name.pad_end(8)}{slashed(rests.rested(left, tended))}"
+}
+
 pub fn mistake(kind: Mistake, stage: Stage) -> Text {
+  if stage is :resting { return out_of_place(stage) }
   match kind {
     :unknown_command => "That isn't a command. Type `help` to see them."
     :no_such_position => "The sequence has no step with that number."
@@ -245,10 +281,11 @@ pub fn mistake(kind: Mistake, stage: Stage) -> Text {
   }
 }
 
-// Refuses `tend` during a round.
+// Refuses `tend` during a round, or a line that has no use at a rest.
 pub table out_of_place(stage: Stage) -> Str {
   :answering => "That's for a rest. Type `match`, a number and its substitute, or `yield`."
   :adding    => "That's for a rest. Type the name of a step, or `yield`."
+  :resting   => "That won't do at a rest. Type `tend legs`, `tend back` or `tend hands`."
   :finished  => "The duel is over."
 }
 
@@ -291,7 +328,7 @@ pub fn reveal_reserves(player: Dancer, computer: Dancer) -> Text {
   claim reserves_row("Your rival began with", computer.secret.dealt) called
   claim reserves_row("Your rival ends with", computer.left) called
 
-  weak_spot = player.secret.dealt.weakest()
+  weak_spot = player.secret.weak_spot_after(player.shown.earlier)
   reading = match Suspicion(player.shown).weak_spot() {
     none if suspicion.was_ever_suspected(player.shown, weak_spot) =>
       "and your rival found it, but then lost track of it"
@@ -309,6 +346,6 @@ pub fn reveal_reserves(player: Dancer, computer: Dancer) -> Text {
     reserves_row("Your rival ends with", computer.left),
     "",
     "Your weak spot was your {weak_spot.name}, {reading}.",
-    "Your rival's weak spot was the {computer.secret.dealt.weakest().name}.",
+    "Your rival's weak spot was the {computer.secret.weak_spot_after(computer.shown.earlier).name}.",
   ].join("\n")
 }
