@@ -69,3 +69,20 @@ pub fn Dancer.rest(edit self, tended: Muscle) {
   @left = rests.rested(@left, tended)
   @shown = @shown.after_rest()
 }
+
+// The dancer as they were at the end of an earlier round, before its rest.
+pub fn Dancer.at_end_of(self, round: Size) -> Dancer {
+  require round < @shown.earlier.size
+
+  claim result.secret.dealt == @secret.dealt and result.secret.tended == @secret.tended[..round]
+  claim result.shown.earlier == @shown.earlier[..round]
+  claim result.shown.current == @shown.earlier[round]
+
+  secret = Secret { dealt: @secret.dealt, tended: @secret.tended[..round] }
+  shown = Rounds { earlier: @shown.earlier[..round], current: @shown.earlier[round] }
+  left = secret.left_after(shown) else panic("the dancer paid for every round")
+  Dancer { secret, left, shown }
+}
+
+// The muscle that had least when the current round began.
+pub fn Dancer.weak_spot(self) -> Muscle { @secret.weak_spot_after(@shown.earlier) }

@@ -31,3 +31,15 @@ test "a dancer with nothing left can open after a rest" {
   expect dancer.left == amounts(4, 16, 4)
   dancer.perform([Danced { step: each(Step.all), role: :added }])
 }
+
+test "the weak spot moves only at a rest, to the muscle that then has least" {
+  (tended, weak_spot) = each((Muscle.hands, Muscle.legs), (Muscle.legs, Muscle.hands))
+  var dancer = Dancer.new(amounts(36, 39, 15))
+  dancer.perform(spending(22, 16, 8))
+  tired = dancer
+  dancer.rest(tended)
+  expect dancer.weak_spot() == weak_spot
+  dancer.perform(spending(0, 26, 0))
+  expect dancer.left.weakest() == :back and dancer.weak_spot() == weak_spot
+  expect dancer.at_end_of(0) == tired
+}

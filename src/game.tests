@@ -96,6 +96,9 @@ test "the finish reveals both dancers' reserves, and whether a bluff worked" {
       Your rival began with             37      40      13
       Your rival ends with              37      38      13
 
+      Round 1   Weak spots: your hands, and your rival's hands.
+                At its end, your rival suspected your back.
+
     Your weak spot was your hands, but your rival took it for your back.
     Your rival's weak spot was the hands.
     """
@@ -202,6 +205,36 @@ test "at a rest, `help` and `steps` are followed by the prompt again" {
   expect prompt.ends_with(rest_question)
   expect game.respond("help") == "{screen.help()}\n{prompt}"
   expect game.respond("steps") == "{screen.step_list()}\n{prompt}"
+}
+
+test "the finish tells what each dancer tended and really gained" {
+  (tended, gain, left) = each(
+    (Muscle.legs, "16/4/4", "29      45      40"),
+    (Muscle.back, "4/4/4", "17      45      40"),
+    (Muscle.hands, "4/4/9", "17      45      45"),
+  )
+  var duel = at_a_rest().contest.duel
+  duel.rest(:hands, tended)
+  var game = Game(2).with_duel(duel)
+  expect game.respond("yield").ends_with("""
+    === Your rival wins the duel: you 0, rival 2 ===
+                                      legs    back   hands
+      You began with                    40      36      14
+      You end with                      44      40      30
+      Your rival thought you had     12-45   12-45   12-45
+      Your rival began with             13      41      36
+      Your rival ends with              {left}
+
+      Round 1   Weak spots: your hands, and your rival's legs.
+                At its end, your rival had no suspicion.
+      Rest 1    You tended your hands and gained 4/4/16.
+                Your rival tended the {tended.name} and gained {gain}.
+      Round 2   Weak spots: your hands, and your rival's legs.
+                At its end, your rival had no suspicion.
+
+    Your weak spot was your hands, and your rival never found it.
+    Your rival's weak spot was the legs.
+    """)
 }
 
 fn Game.with_duel(self, take duel: Duel) -> Game {
@@ -341,6 +374,13 @@ fn eyed_in(reply: Str) -> Muscle? {
   Muscle.all.first_where(muscle => reply.contains("Your rival is eyeing your {muscle.name}."))
 }
 
+// What a test notes of a round as it's danced.
+data Noted { weak_spot: Muscle, rivals_weak_spot: Muscle, guesses: List<Muscle?> = [] }
+
+fn note_start(duel: Duel) -> Noted {
+  Noted { weak_spot: duel.player.left.weakest(), rivals_weak_spot: duel.computer.left.weakest() }
+}
+
 // The closing words that are true of a rival who made these guesses, in this order.
 fn true_verdict(weak_spot: Muscle, guesses: [Muscle?]) -> Text {
   match guesses[guesses.size - 1] {
@@ -351,32 +391,55 @@ fn true_verdict(weak_spot: Muscle, guesses: [Muscle?]) -> Text {
   }
 }
 
+fn check_finish(finish: Str, noted: [Noted]) {
+  expect finish.count("  Round ") == noted.size and finish.count("  Rest ") == noted.size - 1
+  for at, round in noted {
+    guess = round.guesses[round.guesses.size - 1].map(muscle => "suspected your {muscle.name}")
+    expect finish.contains("""
+      Round {at + 1}   Weak spots: your {round.weak_spot.name}, and your rival's {round.rivals_weak_spot.name}.
+                  At its end, your rival {guess else "had no suspicion"}.
+      """)
+  }
+
+  last = noted[noted.size - 1]
+  expect finish.ends_with("""
+    Your weak spot was your {last.weak_spot.name}, {true_verdict(last.weak_spot, last.guesses)}
+    Your rival's weak spot was the {last.rivals_weak_spot.name}.
+    """)
+}
+
 test "whenever the duel ends, the finish agrees with the guesses that were shown" {
   seed = each(0..200)
   var game = Game(u32(seed), 2), rng = random.new(seed)
-  var reply = game.begin(), guesses = List<Muscle?>()
-  var weak_spot = game.contest.duel.player.left.weakest()
+  var noted: List<Noted> = [note_start(game.contest.duel)], reply = game.begin()
   while not game.is_over() {
     is_resting = game.contest.duel.floor.stage is :resting
-    if is_resting {
-      expect eyed_in(reply) is none
-      guesses.push(Suspicion(game.contest.duel.player.shown).weak_spot())
+
+    // A rest's prompt doesn't show the guess that the round's last move led to.
+    expect not (is_resting and reply.contains("eyeing"))
+    guess = if is_resting {
+      Suspicion(game.contest.duel.player.shown).weak_spot()
     } else {
-      guesses.push(eyed_in(reply))
+      eyed_in(reply)
     }
 
+    noted[noted.size - 1].guesses.push(guess)
     var quitter = copy game
-    expect quitter.respond("quit").contains(true_verdict(weak_spot, guesses))
-    reply = game.respond(legal_line(game.contest.duel, edit rng))
-    if is_resting {
-      weak_spot = game.contest.duel.player.left.weakest()
-      guesses.clear()
+    check_finish(quitter.respond("quit"), noted)
+    line = legal_line(game.contest.duel, edit rng)
+    if commands.parse(line, game.contest.duel.floor.sequence) is :tend(muscle) {
+      // The reply may go on to the rival's opening step, so look at the rest by itself.
+      var rested = copy game.contest
+      rested.rest(muscle)
+      noted.push(note_start(rested.duel))
     }
+
+    reply = game.respond(line)
   }
 
   // No prompt follows the last move, so the guess that it led to isn't shown.
-  guesses.push(Suspicion(game.contest.duel.player.shown).weak_spot())
-  expect reply.contains(true_verdict(weak_spot, guesses))
+  noted[noted.size - 1].guesses.push(Suspicion(game.contest.duel.player.shown).weak_spot())
+  check_finish(reply, noted)
 }
 
 test "one dancer's weak spot says nothing of the other's, or of who opens" {
