@@ -1,15 +1,17 @@
-// The computer's dancer. It tries each move against reserves that it suspects the other to have.
+// The computer's dancer. It tries each choice against reserves that it suspects the other to have.
 import random
 import ./answers { Answer }
 import ./duel { Move }
 import ./rehearsal { Imagined, Rehearsal, mover_wins, strain }
 import ./reserves { Muscle, Reserves }
+import ./rounds { Rounds }
 import ./rules
 import ./steps { Danced, Step, can_pay }
 import ./suspicion { Suspicion }
 import ./view { View }
+import ./rests
 
-// How many rehearsals each move gets in a real game.
+// How many rehearsals each choice gets in a real game.
 pub const full_effort = 300
 
 // Only the least tiring answers are rehearsed.
@@ -43,23 +45,15 @@ pub fn take_turn(view: View, effort: Int, edit rng: random.Rng) -> List<Move> us
   claim is_legal_turn(result, view.floor.sequence, view.left)
   claim before Suspicion.new(shown) { shown == view.other_shown }
 
-  suspicion = Suspicion(view.other_shown)
-  plans = plans_for(view)
-  var wins = List.filled(plans.size, 0)
-  for _ in 0..effort {
-    other_left = suspicion.draw(edit rng).left_after(view.other_shown)
-      else panic("only secrets that pay are suspected")
-
-    // Every plan meets the same luck, so that a few rehearsals are enough to compare them.
-    luck = rng.next()
-    for at, plan in plans {
-      var plan_rng = random.new(luck)
-      if plan.wins_rehearsal(view, other_left, edit plan_rng) { wins[at] += 1 }
-    }
-  }
-
   // The first plan wins a tie, so the computer dances on when nothing seems to help.
-  best = wins.find_max_by(count => count) else panic("yielding is always a plan")
+  plans = plans_for(view)
+  best = most_often_winning(
+    plans.size,
+    view.other_shown,
+    effort,
+    edit rng,
+    (at, other_left, edit luck) => plans[at].wins_rehearsal(view, other_left, edit luck),
+  )
   match plans[best] {
     :dance(_, added) if view.floor.sequence.is_empty() => [:add(added)]
     :dance(answer, added) => [:answer(answer.steps), :add(added)]
@@ -67,7 +61,45 @@ pub fn take_turn(view: View, effort: Int, edit rng: random.Rng) -> List<Move> us
   }
 }
 
-pub fn muscle_to_tend(view: View) -> Muscle uses nothing { view.left.weakest() }
+// Call this at a rest, before either dancer has had it.
+pub fn muscle_to_tend(view: View, effort: Int, edit rng: random.Rng) -> Muscle uses nothing {
+  // The most tired muscle wins a tie.
+  muscles = Muscle.all.sorted_by(muscle => view.left.in_muscle(muscle))
+  best = most_often_winning(
+    muscles.size,
+    view.other_shown.after_rest(),
+    effort,
+    edit rng,
+    (at, other_left, edit luck) => wins_after_tending(muscles[at], view, other_left, edit luck),
+  )
+  muscles[best]
+}
+
+// Rehearses each choice against reserves that the other dancer is suspected to have, and returns
+// the number of the first that wins most often.
+fn most_often_winning(
+  choice_count: Size,
+  other_shown: Rounds,
+  effort: Int,
+  edit rng: random.Rng,
+  wins_rehearsal: fn(Size, Reserves, edit random.Rng) -> Bool,
+) -> Size {
+  suspicion = Suspicion(other_shown)
+  var wins = List.filled(choice_count, 0)
+  for _ in 0..effort {
+    other_left = suspicion.draw(edit rng).left_after(other_shown)
+      else panic("only secrets that pay are suspected")
+
+    // Every choice meets the same luck, so that a few rehearsals are enough to compare them.
+    luck = rng.next()
+    for at in 0..choice_count {
+      var choice_rng = random.new(luck)
+      if wins_rehearsal(at, other_left, edit choice_rng) { wins[at] += 1 }
+    }
+  }
+
+  wins.find_max_by(count => count) else panic("there's always a choice")
+}
 
 spec fn Plan.is_legal(self, view: View) -> Bool {
   match self {
@@ -97,7 +129,7 @@ fn plans_for(view: View) -> List<Plan> {
 
 fn Plan.wins_rehearsal(self, view: View, other_left: Reserves, edit rng: random.Rng) -> Bool {
   var me = Imagined { left: view.left, rounds_won: view.floor.rounds_won(view.side) }
-  var other = Imagined { left: other_left, rounds_won: view.floor.rounds_won(view.side.other()) }
+  other = Imagined { left: other_left, rounds_won: view.floor.rounds_won(view.side.other()) }
   match self {
     :dance(answer, added) => {
       me.left = me.left.minus(answer.cost.plus(added.cost()))
@@ -105,8 +137,29 @@ fn Plan.wins_rehearsal(self, view: View, other_left: Reserves, edit rng: random.
       not mover_wins(Rehearsal { mover: other, waiter: me, sequence }, edit rng)
     }
     :yield => {
-      other.rounds_won += 1
-      mover_wins(Rehearsal { mover: me, waiter: other, sequence: [] }, edit rng)
+      var rehearsal = Rehearsal { mover: me, waiter: other, sequence: [] }
+      rehearsal.yield_round()
+      mover_wins(rehearsal, edit rng)
     }
+  }
+}
+
+// `other_left` is what the other dancer has after the same rest.
+fn wins_after_tending(
+  muscle: Muscle,
+  view: View,
+  other_left: Reserves,
+  edit rng: random.Rng,
+) -> Bool {
+  me = Imagined {
+    left: rests.rested(view.left, muscle),
+    rounds_won: view.floor.rounds_won(view.side),
+  }
+
+  other = Imagined { left: other_left, rounds_won: view.floor.rounds_won(view.side.other()) }
+  if view.floor.turn == view.side {
+    mover_wins(Rehearsal { mover: me, waiter: other, sequence: [] }, edit rng)
+  } else {
+    not mover_wins(Rehearsal { mover: other, waiter: me, sequence: [] }, edit rng)
   }
 }

@@ -2,7 +2,6 @@ import ./deals
 import ./duel { Duel, Floor, Side }
 import ./estimate
 import ./reserves { Muscle }
-import ./rounds { Rounds }
 
 // Plays to the finish against a player who dances for as long as they can. A careless one picks
 // any step, and a thrifty one the cheapest. Both tend their weakest muscle. A move that's refused
@@ -13,7 +12,7 @@ fn play_out(seed: Int, is_thrifty: Bool, effort: Int) -> Duel {
   var duel = Duel(deals.draw(edit rng), deals.draw(edit rng), opener)
   while duel.floor.stage is not :finished {
     if duel.floor.stage is :resting {
-      duel.rest(duel.player.left.weakest(), muscle_to_tend(View(duel, :computer)))
+      duel.rest(duel.player.left.weakest(), muscle_to_tend(View(duel, :computer), effort, edit rng))
     }
 
     view = View(duel, duel.floor.turn)
@@ -74,4 +73,25 @@ test "it never gives the duel away while it can dance" {
   expect take_turn(facing([:tap], Reserves { back: 5 }), 10, edit rng)
     == [:answer([:sway]), :add(:sway)]
   expect take_turn(facing([:tap], Reserves { back: 4 }), 10, edit rng) == [:yield]
+}
+
+fn at_the_last_rest(left: Reserves, take other_shown: Rounds) -> View {
+  floor = Floor { turn: :computer, stage: :resting, round_winners: [:computer, :player] }
+  View { side: :computer, left, shown: Rounds { earlier: [[]] }, other_shown, floor }
+}
+
+test "it doesn't waste a rest on a muscle that's full" {
+  spent = each(Muscle.all)
+  left = Reserves { legs: 45, back: 45, hands: 45 }.minus(Reserves.of_muscle(spent, 45))
+  var rng = random.new(1)
+  expect muscle_to_tend(at_the_last_rest(left, Rounds { earlier: [[]] }), 50, edit rng) == spent
+}
+
+test "in a rehearsal of a rest, the far fresher dancer wins, whoever opens" {
+  (fresh, tired) =
+    (Reserves { legs: 45, back: 45, hands: 45 }, Reserves { legs: 4, back: 4, hands: 4 })
+  (left, other_left) = each((fresh, tired), (tired, fresh))
+  var view = at_the_last_rest(left, Rounds { earlier: [[]] }), rng = random.new(1)
+  view.floor.turn = each(Side.all)
+  expect wins_after_tending(each(Muscle.all), view, other_left, edit rng) == (left == fresh)
 }

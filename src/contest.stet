@@ -10,12 +10,16 @@ pub type Contest { pub readonly duel: Duel, pub readonly effort: Int, pub readon
   claim is_between_computers_turns(@duel.floor)
   claim every method { @effort == old @effort }
   claim every method { (old @duel.history).is_prefix_of(@duel.history) }
-  // The computer makes just the moves that it decides on from its own view. Nothing else moves for
-  // it, or touches its generator.
+  // The computer makes just the moves, and tends just the muscles, that it decides on from its own
+  // view. Nothing else chooses for it, or touches its generator.
   claim every method {
     earlier = old @duel.history.size
     if (old @duel.floor.stage) is :resting {
-      identical(@rng, old @rng) and @duel.history.size == earlier
+      if decide_rest(View(old @duel, :computer), old @effort, old @rng) returns decision {
+        identical(@rng, decision.rng)
+          and @duel.history.size == earlier
+          and @duel.computer.has_rested(old @duel.computer, decision.tended)
+      }
     } else if (old @duel.floor.turn) is :computer {
       if decide(View(old @duel, :computer), old @effort, old @rng) returns decision {
         identical(@rng, decision.rng)
@@ -58,7 +62,13 @@ pub fn Contest.take_computers_turn(edit self) {
 pub fn Contest.rest(edit self, player_tends: Muscle) {
   proved require @duel.floor.stage is :resting
 
-  @duel.rest(player_tends, computer.muscle_to_tend(View(@duel, :computer)))
+  // So the type's claim about this decision applies to every rest.
+  claim decide_rest(View(old @duel, :computer), old @effort, old @rng) returns _
+  claim @duel.player.has_rested(old @duel.player, player_tends)
+
+  decision = decide_rest(View(@duel, :computer), @effort, @rng)
+  @rng = decision.rng
+  @duel.rest(player_tends, decision.tended)
 }
 
 fn play_turn(edit duel: Duel, moves: [Move]) {
@@ -89,13 +99,19 @@ fn decide(view: View, effort: Int, take rng: random.Rng) -> Decision {
   Decision { moves, rng }
 }
 
-// Two contests that differ in the player's deal and reserves get the same turn from the computer,
+// The muscle to tend, and the generator as choosing it left it.
+data RestDecision { tended: Muscle, rng: random.Rng }
+
+fn decide_rest(view: View, effort: Int, take rng: random.Rng) -> RestDecision {
+  tended = computer.muscle_to_tend(view, effort, edit rng)
+  RestDecision { tended, rng }
+}
+
+// Two contests that differ in the player's secret and reserves get the same turn from the computer,
 // and leave it in the same state of mind. Nothing has to call this.
 pub fn never_peeks(edit a: Contest, edit b: Contest) -> ProofOnly<Bool> fails nothing {
   proved require a.duel.floor.turn is :computer and a.duel.floor.stage is :answering | :adding
-  proved require a.duel.floor == b.duel.floor and a.duel.history == b.duel.history
-  proved require a.duel.computer == b.duel.computer and a.duel.player.shown == b.duel.player.shown
-  proved require a.effort == b.effort and identical(a.rng, b.rng)
+  proved require look_alike_to_computer(a, b)
 
   claim result
 
@@ -110,4 +126,33 @@ pub fn never_peeks(edit a: Contest, edit b: Contest) -> ProofOnly<Bool> fails no
       and a.duel.history.size == b.duel.history.size
       and every at, played in a.duel.history { played.move == b.duel.history[at].move },
   )
+}
+
+// The same goes for a rest, even if the player tends something else in each contest. They stay
+// alike in all that `never_peeks` requires. Nothing has to call this.
+pub fn never_peeks_at_a_rest(
+  edit a: Contest,
+  edit b: Contest,
+  tended_in_a: Muscle,
+  tended_in_b: Muscle,
+) -> ProofOnly<Bool> fails nothing {
+  proved require a.duel.floor.stage is :resting and look_alike_to_computer(a, b)
+
+  claim result
+
+  // This is all that the computer is given.
+  prove identical(View(a.duel, :computer), View(b.duel, :computer))
+
+  a.rest(tended_in_a)
+  b.rest(tended_in_b)
+  proof_only(look_alike_to_computer(a, b))
+}
+
+spec fn look_alike_to_computer(a: Contest, b: Contest) -> Bool {
+  a.duel.floor == b.duel.floor
+    and a.duel.history == b.duel.history
+    and a.duel.computer == b.duel.computer
+    and a.duel.player.shown == b.duel.player.shown
+    and a.effort == b.effort
+    and identical(a.rng, b.rng)
 }

@@ -105,10 +105,9 @@ test "the finish reveals both dancers' reserves, and whether a bluff worked" {
 }
 
 test "the finish remembers a weak spot that the rival found and then lost" {
-  var game = Game(15)
-  _ = game.begin()
+  var game = Game(15).after([:add(:chime)])
   expect game.respond("1 tap").contains("Your rival is eyeing your hands.")
-  _ = game.respond("tap")
+  game = game.after([:add(:tap), :answer([:sway, :chime]), :add(:arch)])
   expect not game.respond("1 tap").contains("Your rival is eyeing")
   expect game.respond("quit")
     .contains("Your weak spot was your hands, and your rival found it, but then lost track of it.")
@@ -116,7 +115,7 @@ test "the finish remembers a weak spot that the rival found and then lost" {
 
 test "a player who can't dance yields without being asked, but is asked at the rest" {
   var forced = List<Text>()
-  for seed in 0..10 {
+  for seed in 0..40 {
     var game = Game(u32(seed), 2), rng = random.new(seed)
     _ = game.begin()
     while not game.is_over() {
@@ -241,6 +240,13 @@ fn Game.with_duel(self, take duel: Duel) -> Game {
   Game { contest: Contest(duel, @contest.effort, @contest.rng) }
 }
 
+// Makes these moves for both dancers, whatever the computer would have chosen.
+fn Game.after(self, moves: [Move]) -> Game {
+  var duel = copy @contest.duel
+  for move in moves { duel.play(move) }
+  @with_duel(duel)
+}
+
 type DealNumber = Int where 0 <= it < 351
 
 // Any deal can pay for any opening step.
@@ -351,6 +357,20 @@ test "in every round, the computer's moves don't depend on the player's reserves
       expect game.contest.duel.computer == other.contest.duel.computer
       expect game.contest.rng.stand_in() == other.contest.rng.stand_in()
     }
+  }
+}
+
+test "nothing that the rival does or thinks depends on what the player tends" {
+  seed = each(0..20)
+  var game = Game(u32(seed), 3), rng = random.new(seed)
+  _ = game.begin()
+  while not game.is_over() {
+    var other = copy game
+    reply = game.respond(legal_line(game.contest.duel, edit rng))
+    if other.contest.duel.floor.stage is not :resting { continue }
+    expect rivals_thoughts(other.respond("tend legs")) == rivals_thoughts(reply)
+    expect other.contest.duel.computer == game.contest.duel.computer
+    expect other.contest.rng.stand_in() == game.contest.rng.stand_in()
   }
 }
 

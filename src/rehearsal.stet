@@ -1,8 +1,9 @@
-// Quickly imagines how the rest of a duel might go, with both dancers following simple habits.
+// Quickly imagines how a duel might go on, with both dancers following simple habits.
 // This only advises the computer, and never touches a real dancer.
 import random
 import ./duel { rounds_to_win }
 import ./reserves { Muscle, Reserves }
+import ./rests
 import ./steps { Step }
 
 pub data Imagined { left: Reserves, rounds_won: Int }
@@ -18,12 +19,20 @@ pub fn mover_wins(take rehearsal: Rehearsal, edit rng: random.Rng) -> Bool {
       swap(edit rehearsal.mover, edit rehearsal.waiter)
       is_first_mover = not is_first_mover
     } else {
-      rehearsal.waiter.rounds_won += 1
-      rehearsal.sequence.clear()
+      rehearsal.yield_round()
     }
   }
 
   not is_first_mover
+}
+
+// The mover gives up the round. Unless that ends the duel, each dancer tends their weakest muscle.
+pub fn Rehearsal.yield_round(edit self) {
+  @waiter.rounds_won += 1
+  @sequence.clear()
+  if @waiter.rounds_won == rounds_to_win { return }
+  @mover.left = rests.rested(@mover.left, @mover.left.weakest())
+  @waiter.left = rests.rested(@waiter.left, @waiter.left.weakest())
 }
 
 // Answers and adds a step, or returns false to yield. The sequence is of no use after a yield.
@@ -43,12 +52,14 @@ fn Rehearsal.dances_on(edit self, edit rng: random.Rng) -> Bool {
   true
 }
 
-// A dancer who can spare a round gives it up when one turn would take too much of what they have.
+// A dancer who can spare a round gives it up when one turn would take too much of what they have,
+// counting the rest that would come between two wins.
 fn Rehearsal.is_worth_it(self, left_after: Reserves, edit rng: random.Rng) -> Bool {
   if @waiter.rounds_won == rounds_to_win - 1 or @sequence.is_empty() { return true }
   rounds_needed = rounds_to_win - @mover.rounds_won
   cost = @mover.left.total() - left_after.total()
-  F64(cost * rounds_needed) < F64(@mover.left.total()) * (0.3 + 0.7 * rng.float())
+  to_come = (rounds_needed - 1) * (rests.tended_gain + 2 * rests.other_gain)
+  F64(cost * rounds_needed) < F64(@mover.left.total() + to_come) * (0.3 + 0.7 * rng.float())
 }
 
 fn easiest_answer(asked: Step, left: Reserves) -> Step? {
