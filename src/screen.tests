@@ -45,3 +45,9 @@ test "a step of the sequence has its plain price, and its substitutes their dear
     Your answer? Type `match`, a number and its substitute, or `yield`.
     """
 }
+
+test "the opening text explains the rest, and fits in 80 columns" {
+  expect welcome()
+    .contains("each tends one muscle in secret. It gains 16\nand the other two gain 4")
+  expect welcome().lines().all(line => line.size <= 80)
+}
