@@ -1,5 +1,6 @@
 #!/usr/bin/env python3
 """Plays the built program, $PROGRAM, a line at a time, and keeps its own books from what's printed."""
+import itertools
 import os
 import random
 import re
@@ -9,6 +10,11 @@ import subprocess
 MUSCLES = ["legs", "back", "hands"]
 COST = r"(\w+ \d+(?:, \w+ \d+)*)"
 PRICE = r"(\w+) +(\d+)/(\d+)/(\d+)"
+DEALS = [
+    deal
+    for deal in itertools.product(range(8, 46), repeat=3)
+    if sum(deal) == 90 and min(deal) <= 16
+]
 
 
 def amounts(cost):
@@ -40,6 +46,8 @@ def play(seed, steps):
                 reply = lambda: rng.choice(["match", f"{rng.randint(1, 5)} {rng.choice(list(steps))}"])
             elif line.startswith("Your new step?"):
                 reply = lambda: rng.choice(list(steps))
+            elif line.startswith("Your rest?"):
+                reply = lambda: f"tend {rng.choice(MUSCLES + ['feet'])}"
             elif not line.startswith(("That ", "A substitute has", "By now", "The sequence has")):
                 continue
             print("yield" if rng.random() < 0.04 else reply(), file=game.stdin, flush=True)
@@ -70,6 +78,14 @@ def new_step_prices(sequence, left, steps):
     ]
 
 
+def paid(left, cost):
+    return [has - takes for has, takes in zip(left, cost)]
+
+
+def rested(left, tended):
+    return [min(has + (16 if muscle == tended else 4), 45) for muscle, has in zip(MUSCLES, left)]
+
+
 def check(lines, steps):
     def final(label):
         [line] = [line for line in lines if line.startswith(f"  {label}")]
@@ -77,19 +93,37 @@ def check(lines, steps):
         return [int(word) for word in line.split()[-3:]]
 
     def pay(who, cost):
-        left[who] = [has - takes for has, takes in zip(left[who], cost)]
+        left[who] = paid(left[who], cost)
         assert min(left[who]) >= 0
+        possible[who] = [after for had in possible[who] if min(after := paid(had, cost)) >= 0]
+
+    def rest(who):
+        """Takes the next rest that the finish lists for this dancer, and returns its muscle and gain."""
+        tended, gain = rests[who].pop(0)
+        after = rested(left[who], tended)
+        assert gain == "/".join(str(has - had) for has, had in zip(after, left[who]))
+        left[who] = after
+        possible[who] = [rested(had, muscle) for had in possible[who] for muscle in MUSCLES]
+        return tended, gain
 
     [finish] = [at for at, line in enumerate(lines) if re.match("=== .* wins? the duel", line)]
     left = {"You": final("You began"), "Your rival": final("Your rival began")}
+    possible = {who: DEALS for who in left}
+    closing = "\n".join(lines[finish:])
+    rests = {who: re.findall(rf"{who} tended \w+ (\w+) and gained ([\d/]+)", closing) for who in left}
+    weak_spots = re.findall(r"Weak spots: your (\w+), and your rival's (\w+)", closing)
     sequence, offered, yields = [], [], {"You": 0, "Your rival": 0}
     for line in lines:
         offered += prices(line)
+        if re.search(r"\b([Rr]est|tend|gain|Weak|At its end)", line):
+            assert len(line) <= 80
         if line.startswith("==="):
             assert line.endswith(f": you {yields['Your rival']}, rival {yields['You']} ===")
             assert line.startswith("=== You win") == (yields["Your rival"] == 2)
             assert line.startswith("=== Your rival wins") == (yields["You"] == 2)
             sequence = []
+            if line.startswith("=== Round"):
+                assert weak_spots.pop(0) == tuple(MUSCLES[has.index(min(has))] for has in left.values())
         elif found := re.match(r"(You|Your rival) .* yields? the round\.$", line):
             yields[found[1]] += 1
         elif line.startswith("Your answer?"):
@@ -98,6 +132,13 @@ def check(lines, steps):
         elif line.startswith("Your new step?"):
             assert offered == new_step_prices(sequence, left["You"], steps)
             offered = []
+        elif line.startswith("Your rest?"):
+            assert offered == [(muscle, rested(left["You"], muscle)) for muscle in MUSCLES]
+        elif found := re.match(r"You tend your (\w+), and gain ([\d/]+)", line):
+            assert rest("You") == found.groups()
+            offered = []
+        elif line == "Your rival has rested too.":
+            rest("Your rival")
         elif found := re.match(r"(You|Your rival) adds? (\w+):", line):
             assert steps[found[2]][0] >= least_difficulty(sequence)
             pay(found[1], steps[found[2]][1])
@@ -112,10 +153,12 @@ def check(lines, steps):
         elif line.startswith("  You have"):
             assert [int(word) for word in line.split()[-3:]] == left["You"]
         elif found := re.match(r"  Your rival (thinks|thought|may)", line):
-            truth = left["Your rival" if found[1] == "may" else "You"]
-            for cell, amount in zip(line.split()[-3:], truth):
+            who = "Your rival" if found[1] == "may" else "You"
+            for cell, amount, may_have in zip(line.split()[-3:], left[who], zip(*possible[who])):
                 ends = cell.split("-")
-                assert int(ends[0]) <= amount <= int(ends[-1])
+                assert min(may_have) == int(ends[0]) <= amount <= int(ends[-1]) == max(may_have)
+    assert not weak_spots and not any(rests.values())
+    assert closing.count(" tended ") == 2 * (sum(yields.values()) - 1)
     assert left == {"You": final("You end"), "Your rival": final("Your rival ends")}
 
 
