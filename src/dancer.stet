@@ -68,6 +68,7 @@ pub fn Dancer.rest(edit self, tended: Muscle) {
   @secret.tended.push(tended)
   @left = rests.rested(@left, tended)
   @shown = @shown.after_rest()
+  proof secrets.rest_is_explained(old @secret, @secret, old @shown, @shown)
 }
 
 // The dancer as they were at the end of an earlier round, before its rest.

@@ -52,6 +52,7 @@ spec fn ends_with_reveal(text: Str, duel: Duel) -> Bool {
 
 pub fn Game.begin(edit self) -> Text {
   claim before Duel.play(now, move) { now.floor.turn is :computer or is_forced(move, now) }
+  claim Duel.rest never called
   claim @has_quit == old @has_quit
   claim @is_over() or @awaits_player()
   claim if @is_over() { screen.reveal_reserves called } else { screen.reveal_reserves never called }
@@ -81,6 +82,13 @@ pub fn Game.respond(edit self, line: Str) -> Text {
       or (now.history.size == was.history.size
         and commands.parse(line, was.floor.sequence) returns :move(typed)
         and typed == move)
+  }
+
+  // No rest passes without the player's being asked.
+  claim before Duel.rest(now, tended, _) {
+    now.history.size == was.history.size
+      and commands.parse(line, was.floor.sequence) returns :tend(typed)
+      and typed == tended
   }
 
   // A move that's allowed is made, and at a rest the muscle that's named is tended. Any other line

@@ -1,8 +1,9 @@
-// Proves that nothing the player reads before the finish depends on the computer's reserves, or on
-// the seed that dealt them, except by way of the moves that it makes. Nothing has to call these.
+// Proves that nothing the player reads before the finish depends on the computer's reserves, on
+// what it tended or on the seed, except by way of the moves that it makes. Nothing has to call
+// these.
 part of game
 
-// The two games may differ in the computer's deal and reserves, and in its generator.
+// The two games may differ in the computer's secret and reserves, and in its generator.
 fn look_alike(one: Game, other: Game) -> Bool {
   a = one.contest.duel
   b = other.contest.duel

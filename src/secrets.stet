@@ -12,19 +12,46 @@ pub data Secret { dealt: Deal, tended: List<Muscle> = [] }
 // Every deal, with every choice at each of this many rests.
 pub fn all(rest_count: Size) -> List<Secret> {
   claim every secret: Secret { result.has(secret) == (secret.tended.size == rest_count) }
+  claim never panics
+  claim terminates
 
   var secrets = deals.all().map(dealt => Secret { dealt })
   for done in 0..rest_count {
     invariant every secret: Secret { secrets.has(secret) == (secret.tended.size == done) }
 
-    secrets = secrets.flat_map(secret => Muscle.all.map(muscle => secret.after_tending(muscle)))
+    secrets = one_rest_later(secrets, done)
   }
 
   secrets
 }
 
-pub fn Secret.after_tending(self, muscle: Muscle) -> Secret {
-  Secret { dealt: @dealt, tended: @tended + [muscle] }
+fn one_rest_later(secrets: [Secret], done: Size) -> List<Secret> {
+  proved require every secret: Secret { secrets.has(secret) == (secret.tended.size == done) }
+
+  claim every secret: Secret { result.has(secret) == (secret.tended.size == done + 1) }
+
+  later = secrets.flat_map(secret => secret.choices())
+  prove every secret: Secret {
+    if secret.tended.size == done + 1 { later.has(secret) }
+  } by {
+    prove if secret.tended.size == done + 1 {
+      earlier = Secret { dealt: secret.dealt, tended: secret.tended[..done] }
+      secrets.has(earlier) and secret.follows(earlier)
+    }
+  }
+
+  later
+}
+
+// What this secret may become at the next rest.
+fn Secret.choices(self) -> List<Secret> {
+  claim every next: Secret { result.has(next) == next.follows(self) }
+
+  Muscle.all.map(muscle => Secret { dealt: @dealt, tended: @tended + [muscle] })
+}
+
+pub spec fn Secret.follows(self, was: Secret) -> Bool {
+  @dealt == was.dealt and @tended.last() is some(muscle) and @tended == was.tended + [muscle]
 }
 
 // What a muscle has after these rounds, each followed by its rest.
@@ -57,6 +84,35 @@ pub spec fn Secret.explains(self, shown: Rounds) -> Bool {
     and @pays_for(shown.current, shown.earlier)
 }
 
+// A rest changes nothing in the rounds before it.
+proof fn leaves_the_past(was: Secret, now: Secret, earlier: [List<Danced>]) {
+  require now.follows(was) and earlier.size <= was.tended.size
+
+  claim every muscle: Muscle {
+    now.rested_amount(earlier, muscle) == was.rested_amount(earlier, muscle)
+  }
+
+  if not earlier.is_empty() { leaves_the_past(was, now, earlier[..earlier.size - 1]) }
+}
+
+pub proof fn rest_is_explained(was: Secret, now: Secret, before: Rounds, after: Rounds) {
+  require was.explains(before) and now.follows(was)
+  require after.earlier == before.earlier + [before.current] and after.current.is_empty()
+
+  claim now.explains(after)
+  claim every muscle: Muscle {
+    now.amount_left(after, muscle)
+      == rules.after_rest(was.amount_left(before, muscle), now.tended.last() == muscle)
+  }
+
+  leaves_the_past(was, now, before.earlier)
+  prove after.earlier[..before.earlier.size] == before.earlier
+  prove every round, steps in after.earlier { now.pays_for(steps, after.earlier[..round]) } by {
+    leaves_the_past(was, now, before.earlier[..round])
+    prove after.earlier[..round] == before.earlier[..round]
+  }
+}
+
 // The reserves after these rounds, each followed by its rest, or none if one can't be paid for.
 pub fn Secret.rested_after(self, earlier: [List<Danced>]) -> Reserves? {
   require earlier.size <= @tended.size
@@ -80,6 +136,8 @@ pub fn Secret.rested_after(self, earlier: [List<Danced>]) -> Reserves? {
 pub fn Secret.left_after(self, shown: Rounds) -> Reserves? {
   require shown.earlier.size == @tended.size
 
+  claim never panics
+  claim terminates
   claim (result is not none) == @explains(shown)
   claim if result is some(left) {
     every muscle: Muscle { left.in_muscle(muscle) == @amount_left(shown, muscle) }
