@@ -32,7 +32,15 @@ pub fn reply_keeps_the_secret(edit a: Game, edit b: Game, line: Str) -> Bool fai
   claim result
 
   if not look_alike(a, b) { return true }
+
+  // A reply is made from the player's view before the line, and their view after it.
+  prove identical(View(a.contest.duel, :player), View(b.contest.duel, :player))
+
   text_a = a.respond(line)
   text_b = b.respond(line)
+  prove if look_alike(a, b) {
+    identical(View(a.contest.duel, :player), View(b.contest.duel, :player))
+  }
+
   not look_alike(a, b) or read_alike(a, text_a, b, text_b)
 }
