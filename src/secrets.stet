@@ -1,4 +1,6 @@
 // All that a dancer hides. With the steps that they've shown, it decides their reserves.
+part proofs/secrets
+
 import ./deals { Deal }
 import ./reserves { Muscle, Reserves }
 import ./rests
@@ -82,35 +84,6 @@ pub spec fn Secret.explains(self, shown: Rounds) -> Bool {
   @tended.size == shown.earlier.size
     and @pays_for_each(shown.earlier)
     and @pays_for(shown.current, shown.earlier)
-}
-
-// A rest changes nothing in the rounds before it.
-proof fn leaves_the_past(was: Secret, now: Secret, earlier: [List<Danced>]) {
-  require now.follows(was) and earlier.size <= was.tended.size
-
-  claim every muscle: Muscle {
-    now.rested_amount(earlier, muscle) == was.rested_amount(earlier, muscle)
-  }
-
-  if not earlier.is_empty() { leaves_the_past(was, now, earlier[..earlier.size - 1]) }
-}
-
-pub proof fn rest_is_explained(was: Secret, now: Secret, before: Rounds, after: Rounds) {
-  require was.explains(before) and now.follows(was)
-  require after.earlier == before.earlier + [before.current] and after.current.is_empty()
-
-  claim now.explains(after)
-  claim every muscle: Muscle {
-    now.amount_left(after, muscle)
-      == rules.after_rest(was.amount_left(before, muscle), now.tended.last() == muscle)
-  }
-
-  leaves_the_past(was, now, before.earlier)
-  prove after.earlier[..before.earlier.size] == before.earlier
-  prove every round, steps in after.earlier { now.pays_for(steps, after.earlier[..round]) } by {
-    leaves_the_past(was, now, before.earlier[..round])
-    prove after.earlier[..round] == before.earlier[..round]
-  }
 }
 
 // The reserves after these rounds, each followed by its rest, or none if one can't be paid for.
