@@ -23,9 +23,7 @@ pub proof fn rest_is_explained(was: Secret, now: Secret, before: Rounds, after: 
   }
 
   leaves_the_past(was, now, before.earlier)
-  prove after.earlier[..before.earlier.size] == before.earlier
   prove every round, steps in after.earlier { now.pays_for(steps, after.earlier[..round]) } by {
     leaves_the_past(was, now, before.earlier[..round])
-    prove after.earlier[..round] == before.earlier[..round]
   }
 }
