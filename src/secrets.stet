@@ -18,7 +18,12 @@ pub fn all(rest_count: Size) -> List<Secret> {
   claim terminates
 
   var secrets = deals.all().map(dealt => Secret { dealt })
-  for done in 0..rest_count { secrets = one_rest_later(secrets, done) }
+  for done in 0..rest_count {
+    // The list always has just the secrets that a dancer could have after `done` rests.
+    invariant every secret: Secret { secrets.has(secret) == (secret.tended.size == done) }
+
+    secrets = one_rest_later(secrets, done)
+  }
 
   secrets
 }
