@@ -2,7 +2,10 @@
 
 ## Open questions about the spec
 
-None.
+- **Should a recap give my rival's rest?** The ticket says that a rest gives the muscle tended and what
+  was really gained, but rule 6 hides what my rival tended until the finish, and a gain that's cut off
+  at 45 would give a reserve away too. Here rule 6 wins: my own rest is given in full, and my rival's
+  entry only says that it tended a muscle in secret, with no amount.
 
 ## Rules that must always hold
 
@@ -17,6 +20,9 @@ None.
 6. Until the finish, nothing that I see depends on the computer's reserves or on what it tended, if
    the same steps are danced. Then I see both dancers' true ones.
 7. A line that's refused or mistyped costs me nothing, and it's still my turn or my rest.
+8. Asking for a recap costs nothing and changes nothing: the duel goes on exactly as it would have
+   without it.
+9. Every amount in a recap is what was really charged or gained.
 
 ## Other rules
 
@@ -25,8 +31,18 @@ None.
 - A player who has no move left but to yield does so without being asked, but is asked at every rest.
 - The rest's prompt shows my reserves, both estimates as the round left them, and what each choice
   would leave me. It shows no suspicion, and its last line begins "Your rest?".
-- At a rest, anything but a muscle to tend, `help`, `steps` or `quit` is refused with a line that says
-  what to type. So is `tend` during a round.
+- At a rest, anything but a muscle to tend, `recap`, `help`, `steps` or `quit` is refused with a line
+  that says what to type. So is `tend` during a round.
+- `recap`, alone on the line, works at any prompt, and is followed by the same prompt again. It has a
+  heading for each round begun and each rest taken, oldest first, so a rest that I'm still being asked
+  about isn't listed.
+- Each entry of a recap starts a new line, says who did what, and ends with the change to their
+  reserves, as in `-4/1/1` or `+4/4/16`. An answer is one entry with its whole cost: it says that the
+  sequence was matched, or names each substitute, its position and the step that it replaced. A yield,
+  forced or not, has no amount. At a rest, my entry comes before my rival's.
+- In a recap, each round closes with what each dancer has spent in it, even 0/0/0, and a round with no
+  moves yet says so. Every line fits in 80 columns: a long answer carries on, indented, on the next
+  line, and is only broken between two substitutes.
 - Quitting, or the end of the input, counts as the finish: it reveals the reserves and exits with 0.
   At a rest, neither dancer has then had that rest, and the next round hasn't begun.
 - The weak spot is the muscle that had least when the round began, even if another has less left.
@@ -38,5 +54,6 @@ None.
 - The two closing sentences are about the last round begun. If the computer ends with no suspicion,
   they say whether it had suspected the true weak spot at that round's start or after any move in it.
 - The player sees the same kind of estimate of the computer's reserves, but no guess at its weak spot.
-- Commands ignore case, and a first letter will do for any word but `steps`. `t` alone is `tap`.
+- Commands ignore case, and a first letter will do for any word but `steps` and `recap`. `t` alone is
+  `tap`, and `r` is `ring`.
 - Replies get no fixed delay.
