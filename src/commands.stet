@@ -3,7 +3,7 @@ import ./duel { Move }
 import ./reserves { Muscle }
 import ./steps { Step }
 
-pub type Command = move(Move) | tend(Muscle) | list_steps | help | quit
+pub type Command = move(Move) | tend(Muscle) | recap | list_steps | help | quit
 
 pub type Mistake = unknown_command | no_such_position | repeated_position | no_such_muscle
 
@@ -18,6 +18,7 @@ pub fn parse(line: Str, sequence: [Step]) -> Command {
     ["yield" | "y"] => :move(:yield)
     ["tend" | "t", word] if parse_muscle(word) is some(muscle) => :tend(muscle)
     ["tend", ..] => fail Mistake.no_such_muscle
+    ["recap"] => :recap
     ["steps"] => :list_steps
     ["help" | "h" | "?"] => :help
     ["quit" | "q"] => :quit

@@ -22,6 +22,12 @@ test "`tend` needs just one muscle" {
   expect parse(each("tend", "tend feet", "tend legs back"), []) fails :no_such_muscle
 }
 
+test "`recap` has to be typed in full, and alone" {
+  expect parse(each("recap", "RECAP", " Recap\t"), asked) == :recap
+  expect parse(each("rec", "recaps", "recap 1", "1 recap"), asked) fails :unknown_command
+  expect parse("r", asked) == :move(:add(:ring))
+}
+
 test "a line with any mistake in it isn't a move" {
   expect parse(each("", "dance", "1", "1 sway 2", "tap sway", "1 é"), asked) fails :unknown_command
   expect parse(each("0 tap", "4 tap", "-9223372036854775808 tap"), asked) fails :no_such_position

@@ -125,6 +125,10 @@ pub fn Game.respond(edit self, line: Str) -> Text {
       lines.push(screen.narrate_rest(muscle, View(@contest.duel, :player)))
       @contest.rest(muscle)
     }
+    :recap => {
+      duel = @contest.duel
+      lines.push(screen.recap(duel.history, duel.player, duel.computer.shown))
+    }
     :list_steps => lines.push(screen.step_list())
     :help => lines.push(screen.help())
     :quit => @has_quit = true

@@ -321,7 +321,8 @@ test "no reply before the finish depends on the computer's reserves" {
   _ = game.begin()
   while not game.is_over() {
     for line in [
-      "help", "steps", "?!", "match", "1 leap", "vault", "tap", "yield", "t l", "t b", "t h",
+      "help", "steps", "recap", "?!", "match", "1 leap", "vault", "tap", "yield", "t l", "t b",
+      "t h",
     ] {
       var real = copy game, other = game.with_duel(redealt(game.contest.duel, :computer, edit rng))
       replies = (real.respond(line), other.respond(line))
@@ -331,6 +332,18 @@ test "no reply before the finish depends on the computer's reserves" {
     }
 
     _ = game.respond(legal_line(game.contest.duel, edit rng))
+  }
+}
+
+test "a duel with a recap at every prompt goes on exactly as one without" {
+  seed = each(0..20)
+  var game = Game(u32(seed), 2), curious = Game(u32(seed), 2), rng = random.new(seed)
+  expect game.begin() == curious.begin()
+  while not game.is_over() {
+    prompt = screen.prompt(View(game.contest.duel, :player))
+    expect curious.respond("recap").ends_with("\n{prompt}")
+    line = legal_line(game.contest.duel, edit rng)
+    expect curious.respond(line) == game.respond(line)
   }
 }
 

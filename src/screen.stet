@@ -1,15 +1,17 @@
 // Everything that the player reads. Each function returns whole lines, and prints nothing.
+part recap
+
 import ./answers
 import ./commands { Mistake }
 import ./dancer { Dancer }
 import ./deals
-import ./duel { Floor, Move, Played, Refusal, Side, Stage, rounds_to_win }
+import ./duel { Floor, Move, Played, Refusal, Side, Stage, as_danced, rounds_to_win }
 import ./estimate
 import ./reserves { Muscle, Reserves }
 import ./rests
 import ./rounds { Rounds }
 import ./rules
-import ./steps { Step, is_cost_of }
+import ./steps { Danced, Step, cost_of, is_cost_of }
 import ./suspicion { Suspicion }
 import ./view { View }
 

@@ -1,0 +1,67 @@
+// The duel so far, as the player may look back on it.
+part of screen
+
+const line_width = 80
+
+// This is given nothing of the rival's but its steps, since the rest is secret until the finish.
+pub fn recap(history: [Played], player: Dancer, rivals_shown: Rounds) -> Text {
+  var lines: List<Text> = ["\n=== The duel so far (amounts are legs/back/hands) ==="]
+  for round, steps in player.shown.earlier {
+    lines.append(round_recap(round, history, steps, rivals_shown.earlier[round]))
+  }
+
+  round = player.shown.earlier.size
+  lines.append(round_recap(round, history, player.shown.current, rivals_shown.current))
+  lines.join("\n")
+}
+
+// Rounds count from 0. `yours` and `rivals` are the steps that each dancer paid for in this one.
+fn round_recap(round: Size, history: [Played], yours: [Danced], rivals: [Danced]) -> List<Text> {
+  moves = history.filter(played => played.was.round_winners.size == round)
+  var lines: List<Text> = ["Round {round + 1}"]
+  if moves.is_empty() { lines.push("  No moves yet.") }
+  for played in moves { lines.append(move_entry(played.move, played.was)) }
+  lines.push("  {spending(yours, rivals)}")
+  lines
+}
+
+fn spending(yours: [Danced], rivals: [Danced]) -> Text {
+  "Spent this round: you {slashed(cost_of(yours))}, rival {slashed(cost_of(rivals))}"
+}
+
+// `floor` is as it was before the move.
+fn move_entry(move: Move, floor: Floor) -> List<Text> {
+  who = if floor.turn is :player { "You" } else { "Your rival" }
+  match move {
+    :add(step) => ["  {who} added {step.name}: -{slashed(step.cost())}"]
+    :yield => ["  {who} yielded the round."]
+    :answer(answer) => {
+      cost = "-{slashed(cost_of(as_danced(floor.sequence, answer)))}"
+      swaps = substitutions(floor.sequence, answer)
+      if swaps.is_empty() { return ["  {who} matched the sequence: {cost}"] }
+      wrapped("  {who} answered with", swaps, cost)
+    }
+  }
+}
+
+fn substitutions(asked: [Step], answer: [Step]) -> List<Text> {
+  var swaps = List<Text>()
+  for at, step in answer {
+    if step != asked[at] { swaps.push("{step.name} for {asked[at].name} at {at + 1}") }
+  }
+
+  swaps
+}
+
+// Lists the items after `start`, and breaks a line only between two of them. The amount stays with
+// the last.
+fn wrapped(start: Str, items: [Text], amount: Str) -> List<Text> {
+  var lines = List<Text>(), line: Text = start
+  for at, item in items {
+    piece = if at < items.size - 1 { " {item}," } else { " {item}: {amount}" }
+    if line.size + piece.size > line_width { lines.push(replace(edit line, "     ")) }
+    line.add(piece)
+  }
+
+  lines + [line]
+}
