@@ -8,6 +8,7 @@ pub fn recap(history: [Played], player: Dancer, rivals_shown: Rounds) -> Text {
   var lines: List<Text> = ["\n=== The duel so far (amounts are legs/back/hands) ==="]
   for round, steps in player.shown.earlier {
     lines.append(round_recap(round, history, steps, rivals_shown.earlier[round]))
+    lines.push(rest_recap(round, player))
   }
 
   round = player.shown.earlier.size
@@ -27,6 +28,18 @@ fn round_recap(round: Size, history: [Played], yours: [Danced], rivals: [Danced]
 
 fn spending(yours: [Danced], rivals: [Danced]) -> Text {
   "Spent this round: you {slashed(cost_of(yours))}, rival {slashed(cost_of(rivals))}"
+}
+
+// The rest that followed a round. Even the rival's gain is left out, since it would give away what
+// was tended, and any reserve that reached the limit.
+fn rest_recap(round: Size, player: Dancer) -> Text {
+  tended = player.secret.tended[round]
+  gain = rests.gain(player.at_end_of(round).left, tended)
+  """
+    Rest {round + 1}
+      You tended your {tended.name}: +{slashed(gain)}
+      Your rival tended a muscle in secret.
+    """
 }
 
 // `floor` is as it was before the move.

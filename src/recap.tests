@@ -1,4 +1,6 @@
+import ./duel { Duel }
 import ./game { Game }
+import ./helpers { amounts }
 
 // The reply to the last of these lines.
 fn reply_to(seed: u32, lines: [Str]) -> Text {
@@ -103,4 +105,54 @@ test "a forced yield has no amount, and a rest that's still to be taken isn't li
   reply = reply_to(2, ["arch", "match", "vault", "3 leap", "recap"])
   expect reply.contains("You have                          29      16       0\n")
   expect reply.contains("\nYour rest?")
+}
+
+test "a rest gives what the player tended and really gained" {
+  (line, entry) = each(("t l", "legs: +5/4/4"), ("t b", "back: +4/9/4"), ("t h", "hands: +4/4/16"))
+  expect recap_after(2, ["yield", line]) == """
+    Round 1
+      You yielded the round.
+      Spent this round: you 0/0/0, rival 0/0/0
+    Rest 1
+      You tended your {entry}
+      Your rival tended a muscle in secret.
+    Round 2
+      No moves yet.
+      Spent this round: you 0/0/0, rival 0/0/0
+    """
+}
+
+test "each round and rest has its own amounts, and none tells what the rival tended" {
+  var duel = Duel(amounts(40, 36, 14), amounts(13, 41, 36), :player)
+  first: List<Move> = [:add(:leap), :answer([:flip]), :add(:tap), :answer([:flip, :tap]), :yield]
+  for move in first { duel.play(move) }
+  duel.rest(:legs, each(Muscle.all))
+  duel.play(:add(:kick))
+  duel.play(:yield)
+  duel.rest(:back, each(Muscle.all))
+  duel.play(:add(:chime))
+  expect recap(duel.history, duel.player, duel.computer.shown) == """
+
+    === The duel so far (amounts are legs/back/hands) ===
+    Round 1
+      You added leap: -4/1/1
+      Your rival answered with flip for leap at 1: -1/7/1
+      Your rival added tap: -2/0/0
+      You matched the sequence: -3/4/1
+      You yielded the round.
+      Spent this round: you 7/5/2, rival 3/7/1
+    Rest 1
+      You tended your legs: +12/4/4
+      Your rival tended a muscle in secret.
+    Round 2
+      You added kick: -3/1/0
+      Your rival yielded the round.
+      Spent this round: you 3/1/0, rival 0/0/0
+    Rest 2
+      You tended your back: +3/11/4
+      Your rival tended a muscle in secret.
+    Round 3
+      Your rival added chime: -0/0/2
+      Spent this round: you 0/0/0, rival 0/0/2
+    """
 }
