@@ -46,8 +46,9 @@ pub fn help() -> Text {
       leap            add a step, once you have answered
       yield           give up the round, and open the next
       tend legs       at a rest, tend your legs (or back, or hands)
+      recap           look back on the duel so far
       steps           list what each step costs
-      help, quit      (a first letter will do for any word but `steps`)
+      help, quit      (a first letter will do for any word but `recap` and `steps`)
     """
 }
 

@@ -51,3 +51,8 @@ test "the opening text explains the rest, and fits in 80 columns" {
     .contains("each tends one muscle in secret. It gains 16\nand the other two gain 4")
   expect welcome().lines().all(line => line.size <= 80)
 }
+
+test "the opening text and help list `recap`, which has no short form" {
+  text = each(welcome(), help())
+  expect text.contains("\n  recap  ") and text.contains("any word but `recap` and `steps`")
+}
