@@ -10,6 +10,7 @@ import subprocess
 MUSCLES = ["legs", "back", "hands"]
 COST = r"(\w+ \d+(?:, \w+ \d+)*)"
 PRICE = r"(\w+) +(\d+)/(\d+)/(\d+)"
+PROMPTS = ("Your answer?", "Your new step?", "Your rest?")
 DEALS = [
     deal
     for deal in itertools.product(range(8, 46), repeat=3)
@@ -34,9 +35,12 @@ def listed_steps():
     return {name: (int(level), amounts(cost), amounts(extra)) for name, level, cost, extra in rows}
 
 
-def play(seed, steps):
-    """Types moves at random, legal or not, and returns every line that was printed."""
-    rng, lines = random.Random(seed), []
+def play(seed, steps, with_recaps=False):
+    """Types moves at random, legal or not, and returns every line that was printed.
+
+    `with_recaps` types the same moves, but first asks for a recap at each prompt.
+    """
+    rng, lines, has_recapped = random.Random(seed), [], False
     command = [os.environ["PROGRAM"], "--seed", str(seed)]
     with subprocess.Popen(command, stdin=subprocess.PIPE, stdout=subprocess.PIPE, text=True) as game:
         reply = None
@@ -50,9 +54,31 @@ def play(seed, steps):
                 reply = lambda: f"tend {rng.choice(MUSCLES + ['feet'])}"
             elif not line.startswith(("That ", "A substitute has", "By now", "The sequence has")):
                 continue
+            if with_recaps and line.startswith(PROMPTS):
+                has_recapped = not has_recapped
+                if has_recapped:
+                    print("recap", file=game.stdin, flush=True)
+                    continue
             print("yield" if rng.random() < 0.04 else reply(), file=game.stdin, flush=True)
     assert game.returncode == 0
     return lines
+
+
+def split_recaps(lines):
+    """Returns the lines without each recap and its repeated prompt, and the recaps' entries."""
+    others, recaps, at = [], [], 0
+    while at < len(lines):
+        if not lines[at].startswith("=== The duel so far"):
+            others.append(lines[at])
+            at += 1
+            continue
+        assert others.pop() == ""
+        end = lines.index("", at)
+        assert all(len(line) <= 80 for line in lines[at:end])
+        recaps.append("\n".join(lines[at + 1 : end]).replace("\n      ", " ").split("\n"))
+        at = next(later for later in range(end, len(lines)) if lines[later].startswith(PROMPTS)) + 1
+        assert others[end - at :] == lines[end:at]
+    return others, recaps
 
 
 def least_difficulty(sequence):
@@ -86,7 +112,11 @@ def rested(left, tended):
     return [min(has + (16 if muscle == tended else 4), 45) for muscle, has in zip(MUSCLES, left)]
 
 
-def check(lines, steps):
+def slashed(amounts):
+    return "/".join(map(str, amounts))
+
+
+def check(lines, recaps, steps):
     def final(label):
         [line] = [line for line in lines if line.startswith(f"  {label}")]
         assert lines.index(line) > finish
@@ -101,10 +131,15 @@ def check(lines, steps):
         """Takes the next rest that the finish lists for this dancer, and returns its muscle and gain."""
         tended, gain = rests[who].pop(0)
         after = rested(left[who], tended)
-        assert gain == "/".join(str(has - had) for has, had in zip(after, left[who]))
+        assert gain == slashed(paid(after, left[who]))
         left[who] = after
         possible[who] = [rested(had, muscle) for had in possible[who] for muscle in MUSCLES]
         return tended, gain
+
+    def round_recap():
+        you, rival = (slashed(paid(began[who], left[who])) for who in left)
+        spent = f"  Spent this round: you {you}, rival {rival}"
+        return [f"Round {rounds}", *(entries or ["  No moves yet."]), spent]
 
     [finish] = [at for at, line in enumerate(lines) if re.match("=== .* wins? the duel", line)]
     left = {"You": final("You began"), "Your rival": final("Your rival began")}
@@ -113,8 +148,11 @@ def check(lines, steps):
     rests = {who: re.findall(rf"{who} tended \w+ (\w+) and gained ([\d/]+)", closing) for who in left}
     weak_spots = re.findall(r"Weak spots: your (\w+), and your rival's (\w+)", closing)
     sequence, offered, yields = [], [], {"You": 0, "Your rival": 0}
+    rounds, earlier = 0, []
     for line in lines:
         offered += prices(line)
+        if line.startswith(PROMPTS):
+            assert recaps.pop(0) == earlier + round_recap()
         if re.search(r"\b([Rr]est|tend|gain|Weak|At its end)", line):
             assert len(line) <= 80
         if line.startswith("==="):
@@ -124,8 +162,10 @@ def check(lines, steps):
             sequence = []
             if line.startswith("=== Round"):
                 assert weak_spots.pop(0) == tuple(MUSCLES[has.index(min(has))] for has in left.values())
+                rounds, began, entries = rounds + 1, dict(left), []
         elif found := re.match(r"(You|Your rival) .* yields? the round\.$", line):
             yields[found[1]] += 1
+            entries.append(f"  {found[1]} yielded the round.")
         elif line.startswith("Your answer?"):
             assert offered == answer_prices(sequence, steps)
             offered = []
@@ -135,21 +175,29 @@ def check(lines, steps):
         elif line.startswith("Your rest?"):
             assert offered == [(muscle, rested(left["You"], muscle)) for muscle in MUSCLES]
         elif found := re.match(r"You tend your (\w+), and gain ([\d/]+)", line):
+            earlier += round_recap() + [f"Rest {rounds}", f"  You tended your {found[1]}: +{found[2]}"]
             assert rest("You") == found.groups()
             offered = []
         elif line == "Your rival has rested too.":
             rest("Your rival")
+            earlier.append("  Your rival tended a muscle in secret.")
         elif found := re.match(r"(You|Your rival) adds? (\w+):", line):
             assert steps[found[2]][0] >= least_difficulty(sequence)
             pay(found[1], steps[found[2]][1])
             sequence.append(found[2])
+            entries.append(f"  {found[1]} added {found[2]}: -{slashed(steps[found[2]][1])}")
         elif found := re.match(r"(You|Your rival) answers?: (.*)\.$", line):
             answer = [part.split()[0] for part in found[2].split(", ")]
             assert len(answer) == len(sequence)
-            for asked, given in zip(sequence, answer):
+            had, swaps = left[found[1]], []
+            for position, (asked, given) in enumerate(zip(sequence, answer), 1):
                 assert steps[given][0] == steps[asked][0]
                 pay(found[1], steps[given][1 if given == asked else 2])
+                if given != asked:
+                    swaps.append(f"{given} for {asked} at {position}")
             sequence = answer
+            did = f"answered with {', '.join(swaps)}" if swaps else "matched the sequence"
+            entries.append(f"  {found[1]} {did}: -{slashed(paid(had, left[found[1]]))}")
         elif line.startswith("  You have"):
             assert [int(word) for word in line.split()[-3:]] == left["You"]
         elif found := re.match(r"  Your rival (thinks|thought|may)", line):
@@ -157,7 +205,7 @@ def check(lines, steps):
             for cell, amount, may_have in zip(line.split()[-3:], left[who], zip(*possible[who])):
                 ends = cell.split("-")
                 assert min(may_have) == int(ends[0]) <= amount <= int(ends[-1]) == max(may_have)
-    assert not weak_spots and not any(rests.values())
+    assert not recaps and not weak_spots and not any(rests.values())
     assert closing.count(" tended ") == 2 * (sum(yields.values()) - 1)
     assert left == {"You": final("You end"), "Your rival": final("Your rival ends")}
 
@@ -166,4 +214,7 @@ signal.alarm(300)  # A prompt that's never flushed would leave both sides waitin
 steps = listed_steps()
 for seed in range(60):
     print("seed", seed)
-    check(play(seed, steps), steps)
+    lines, recaps = split_recaps(play(seed, steps, with_recaps=True))
+    check(lines, recaps, steps)
+    if seed < 10:  # Playing every duel twice would double this script's time.
+        assert lines == play(seed, steps)
