@@ -103,6 +103,13 @@ pub fn Game.respond(edit self, line: Str) -> Text {
     identical(@contest, old @contest)
   }
 
+  // A recap is made from this duel's own records, and changes nothing at all.
+  claim before screen.recap(history, player, rivals_shown) {
+    history == was.history and player == was.player and rivals_shown == was.computer.shown
+  }
+
+  claim if commands.parse(line, was.floor.sequence) returns :recap { identical(self, old self) }
+
   // The game only ends when the duel is won, or the player quits.
   claim @is_over()
     == (@contest.duel.floor.stage is :finished

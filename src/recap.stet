@@ -3,8 +3,14 @@ part of screen
 
 const line_width = 80
 
-// This is given nothing of the rival's but its steps, since the rest is secret until the finish.
+// This is given nothing of the rival's but its moves, since all else is secret until the finish.
 pub fn recap(history: [Played], player: Dancer, rivals_shown: Rounds) -> Text {
+  proved require rivals_shown.earlier.size == player.shown.earlier.size
+
+  claim before round_recap(told, _, yours, rivals) {
+    yours == player.shown.in_round(told) and rivals == rivals_shown.in_round(told)
+  }
+
   var lines: List<Text> = ["\n=== The duel so far (amounts are legs/back/hands) ==="]
   for round, steps in player.shown.earlier {
     lines.append(round_recap(round, history, steps, rivals_shown.earlier[round]))
@@ -22,17 +28,31 @@ fn round_recap(round: Size, history: [Played], yours: [Danced], rivals: [Danced]
   var lines: List<Text> = ["Round {round + 1}"]
   if moves.is_empty() { lines.push("  No moves yet.") }
   for played in moves { lines.append(move_entry(played.move, played.was)) }
-  lines.push("  {spending(yours, rivals)}")
+  lines.push("  Spent this round: you {spending(yours)}, rival {spending(rivals)}")
   lines
 }
 
-fn spending(yours: [Danced], rivals: [Danced]) -> Text {
-  "Spent this round: you {slashed(cost_of(yours))}, rival {slashed(cost_of(rivals))}"
+fn spending(steps: [Danced]) -> Text {
+  claim before slashed(spent) { is_cost_of(spent, steps) }
+
+  slashed(cost_of(steps))
 }
 
 // The rest that followed a round. Even the rival's gain is left out, since it would give away what
 // was tended, and any reserve that reached the limit.
 fn rest_recap(round: Size, player: Dancer) -> Text {
+  proved require round < player.shown.earlier.size
+
+  // The gain is what the player began the next round with, less what this one had left them.
+  claim before slashed(gained) {
+    every muscle: Muscle {
+      earlier = player.shown.earlier
+      began = player.secret.rested_amount(earlier[..round], muscle)
+      began - listed_total(earlier[round], muscle) + gained.in_muscle(muscle)
+        == player.secret.rested_amount(earlier[..round + 1], muscle)
+    }
+  }
+
   tended = player.secret.tended[round]
   gain = rests.gain(player.at_end_of(round).left, tended)
   """
@@ -44,6 +64,10 @@ fn rest_recap(round: Size, player: Dancer) -> Text {
 
 // `floor` is as it was before the move.
 fn move_entry(move: Move, floor: Floor) -> List<Text> {
+  // The amount is what `Duel.play` charged for this move, and only a yield has none.
+  claim before slashed(cost) { is_cost_of(cost, rules.steps_of(move, floor.sequence)) }
+  claim if move is :yield { slashed never called } else { slashed called }
+
   who = if floor.turn is :player { "You" } else { "Your rival" }
   match move {
     :add(step) => ["  {who} added {step.name}: -{slashed(step.cost())}"]

@@ -7,4 +7,9 @@ pub data Rounds { earlier: List<List<Danced>> = [], current: List<Danced> = [] }
 
 pub fn Rounds.after_rest(take self) -> Rounds { Rounds { earlier: @earlier + [@current] } }
 
+// Rounds count from 0, and the current one follows the earlier ones.
+pub spec fn Rounds.in_round(self, round: Int) -> [Danced] {
+  if 0 <= round < @earlier.size { @earlier[round] } else { @current }
+}
+
 pub spec fn Rounds.step_count(self) -> Int { @earlier.sum(steps => steps.size) + @current.size }

@@ -11,7 +11,7 @@ import ./reserves { Muscle, Reserves }
 import ./rests
 import ./rounds { Rounds }
 import ./rules
-import ./steps { Danced, Step, cost_of, is_cost_of }
+import ./steps { Danced, Step, cost_of, is_cost_of, listed_total }
 import ./suspicion { Suspicion }
 import ./view { View }
 
