@@ -2,10 +2,7 @@
 
 ## Open questions about the spec
 
-- **Should a recap give my rival's rest?** The ticket says that a rest gives the muscle tended and what
-  was really gained, but rule 6 hides what my rival tended until the finish, and a gain that's cut off
-  at 45 would give a reserve away too. Here rule 6 wins: my own rest is given in full, and my rival's
-  entry only says that it tended a muscle in secret, with no amount.
+None.
 
 ## Rules that must always hold
 
@@ -23,6 +20,9 @@
 8. Asking for a recap costs nothing and changes nothing: the duel goes on exactly as it would have
    without it.
 9. Every amount in a recap is what was really charged or gained.
+10. When the computer chooses what to tend, my true reserves are among those that it weighs, whatever
+    I tend.
+11. No line of a duel passes 80 columns, and breaking a line loses none of its words.
 
 ## Other rules
 
@@ -41,8 +41,17 @@
   sequence was matched, or names each substitute, its position and the step that it replaced. A yield,
   forced or not, has no amount. At a rest, my entry comes before my rival's.
 - In a recap, each round closes with what each dancer has spent in it, even 0/0/0, and a round with no
-  moves yet says so. Every line fits in 80 columns: a long answer carries on, indented, on the next
-  line, and is only broken between two substitutes.
+  moves yet says so. A long answer there carries on below, indented by six spaces, and is only broken
+  between two substitutes.
+- A recap says of my rival's rest only that a muscle was tended in secret, with no amount. The secret
+  (rule 6) outranks the recap.
+- Outside a recap, a line that would pass 80 columns carries on below, indented by two spaces. Each line
+  takes as much as fits, and none ends in a space. It's broken only here:
+  - an answer, after the comma between two steps
+  - the advice to a tired player, before "One way is", so that what I have to type stays whole
+  - a refusal for lack of strength, before the "and" between two muscles
+  - the closing sentence about my weak spot, after a comma
+- `--help` fits in 80 columns too.
 - Quitting, or the end of the input, counts as the finish: it reveals the reserves and exits with 0.
   At a rest, neither dancer has then had that rest, and the next round hasn't begun.
 - The weak spot is the muscle that had least when the round began, even if another has less left.
@@ -56,4 +65,5 @@
 - The player sees the same kind of estimate of the computer's reserves, but no guess at its weak spot.
 - Commands ignore case, and a first letter will do for any word but `steps` and `recap`. `t` alone is
   `tap`, and `r` is `ring`.
+- The computer needn't take every certain win.
 - Replies get no fixed delay.
