@@ -1,4 +1,5 @@
 // Shorthand that several files of tests share.
+import ./game { Game }
 import ./reserves { Reserves }
 import ./steps { Danced, Step }
 
@@ -17,4 +18,11 @@ fn steps_costing(cost: Reserves, choices: [Step]) -> List<Danced>? {
   }
 
   steps_costing(cost, choices[..choices.size - 1])
+}
+
+// The reply to the last of these lines.
+pub fn reply_to(seed: u32, lines: [Str]) -> Text {
+  var game = Game(seed), reply = game.begin()
+  for line in lines { reply = game.respond(line) }
+  reply
 }

@@ -65,3 +65,10 @@ test "a seed that's out of range is refused" with scenarios {
     for seed in ["-1", "4294967296", "x"] { expect run_command("--seed {seed}").exit_code == 2 }
   })
 }
+
+test "`--help` fits in 80 columns" with scenarios {
+  with_game(() => {
+    help = run_command("--help").stdout
+    expect help.contains("--seed N") and help.lines().all(line => line.size <= 80)
+  })
+}

@@ -1,13 +1,6 @@
 import ./duel { Duel }
 import ./game { Game }
-import ./helpers { amounts }
-
-// The reply to the last of these lines.
-fn reply_to(seed: u32, lines: [Str]) -> Text {
-  var game = Game(seed), reply = game.begin()
-  for line in lines { reply = game.respond(line) }
-  reply
-}
+import ./helpers { amounts, reply_to }
 
 // Asks for a recap after these lines. It has to be followed by the prompt that came before it.
 fn recap_after(seed: u32, lines: [Str], command: Str = "recap") -> Text {

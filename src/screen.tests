@@ -1,4 +1,5 @@
 import ./dancer { TooTired }
+import ./helpers { reply_to }
 
 test "advice comes only when matching wouldn't get the player through the turn" {
   expect advice([:tap], Reserves { legs: 4 }) is none
@@ -55,4 +56,55 @@ test "the opening text explains the rest, and fits in 80 columns" {
 test "the opening text and help list `recap`, which has no short form" {
   text = each(welcome(), help())
   expect text.contains("\n  recap  ") and text.contains("any word but `recap` and `steps`")
+}
+
+test "the rival's long answer carries on below, and a short one stays on its line" {
+  expect reply_to(35, ["chime", "1 chime 2 chime"])
+    .starts_with("You answer: chime (instead of sway), chime (instead of sway).\n\n")
+  expect reply_to(35, ["chime", "1 chime 2 chime", "ring"]).contains("""
+
+    Your rival answers: sway (instead of chime), sway (instead of chime),
+      kick (instead of ring).
+
+    """)
+}
+
+test "long advice is broken before what there is to type" {
+  expect reply_to(341, ["arch", "match", "flip", "match", "leap"]).contains("""
+
+    You need a substitute to get through this turn.
+      One way is `3 vault 4 ring 5 vault 6 vault`.
+    Your answer?
+    """)
+}
+
+test "a long refusal is broken between two muscles" {
+  expect reply_to(341, ["arch", "match", "flip", "match", "leap", "match"]) == """
+    That would take 14 from your legs, where you have 7,
+      and 10 from your back, where you have 7.
+    """
+}
+
+test "the player's long answer carries on below, and a refusal before it costs nothing" {
+  answer = "3 vault 4 ring 5 vault 6 vault"
+  reply = reply_to(341, ["arch", "match", "flip", "match", "leap", "match", answer])
+  expect reply == reply_to(341, ["arch", "match", "flip", "match", "leap", answer])
+  expect reply.starts_with("""
+    You answer: arch, tap, vault (instead of flip), ring (instead of kick),
+      vault (instead of leap), vault (instead of leap).
+
+    """)
+}
+
+test "a long closing sentence is broken after a comma" {
+  lines = [
+    "match", "sway", "3 kick", "kick", "5 flip", "leap", "tend hands", "match", "sway", "match",
+    "arch", "3 vault", "vault",
+  ]
+  expect reply_to(48, lines).contains("""
+
+    Your weak spot was your hands, and your rival found it,
+      but then lost track of it.
+
+    """)
 }
