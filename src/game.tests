@@ -335,6 +335,40 @@ test "no reply before the finish depends on the computer's reserves" {
   }
 }
 
+fn check_widths(text: Str) {
+  for line in text.lines() { expect line.size <= 80 and not line.ends_with(" ") }
+}
+
+// Any answer that the rules allow, whether or not it can be paid for.
+fn any_answer(sequence: [Step], edit rng: random.Rng) -> Text {
+  answer = sequence.map(
+    asked => rng.choice(Step.all.filter(step => step.answers(asked)))
+      else panic("a step answers itself")
+  )
+  commands.spell_answer(sequence, answer)
+}
+
+test "whatever is typed, no line of a duel passes 80 columns or ends in a space" {
+  seed = each(0..40)
+  var game = Game(u32(seed), 2), rng = random.new(seed)
+  check_widths(game.begin())
+  while not game.is_over() {
+    answer = any_answer(game.contest.duel.floor.sequence, edit rng)
+    for line in [
+      "help", "steps", "recap", "quit", "?!", "match", "1 chime", "1 vault", "99 tap", "1 t 1 t",
+      "tap", "vault", "yield", "tend hands",
+    ] {
+      var other = copy game
+      check_widths(other.respond(line))
+    }
+
+    check_widths(game.respond(answer))
+    if not game.is_over() {
+      check_widths(game.respond(legal_line(game.contest.duel, edit rng)))
+    }
+  }
+}
+
 test "a duel with a recap at every prompt goes on exactly as one without" {
   seed = each(0..20)
   var game = Game(u32(seed), 2), curious = Game(u32(seed), 2), rng = random.new(seed)

@@ -1,5 +1,6 @@
 import ./dancer { TooTired }
-import ./helpers { reply_to }
+import ./helpers { amounts, reply_to }
+import ./steps { least_difficulty }
 
 test "advice comes only when matching wouldn't get the player through the turn" {
   expect advice([:tap], Reserves { legs: 4 }) is none
@@ -107,4 +108,74 @@ test "a long closing sentence is broken after a comma" {
       but then lost track of it.
 
     """)
+}
+
+// `text` has to be these phrases, each one whole, with as many on each line as fit in 80 columns.
+fn check_breaks(text: Str, phrases: [Text]) {
+  expect text.replace("\n  ", " ") == phrases.join(" ")
+  var told = 0
+  for line in text.lines() {
+    expect line.size <= 80
+    first = told
+    while phrases[first..told].join(" ").size < line.trim_start().size { told += 1 }
+    expect line.trim_start() == phrases[first..told].join(" ")
+    if phrases.get(told) is some(next) { expect "{line} {next}".size > 80 }
+  }
+}
+
+// Cuts a sentence after each comma.
+fn clauses_of(sentence: Str) -> List<Text> {
+  sentence.replace(", ", ",\n").lines().map(clause => "{clause}")
+}
+
+test "an answer of any length is broken only between two steps, and loses no word" (
+  side: Side,
+  first: (Step, Step),
+  later: List<(Step, Step)>,
+) {
+  pairs = [first] + later
+  named = pairs.map(((asked, given)) => if given == asked {
+    "{given.name}"
+  } else {
+    "{given.name} (instead of {asked.name})"
+  })
+
+  who = if side is :player { "You answer" } else { "Your rival answers" }
+  told = move_text(side, :answer(pairs.map(pair => pair.1)), pairs.map(pair => pair.0))
+  check_breaks(told, clauses_of("{who}: {named.join(", ")}."))
+}
+
+test "any refusal for lack of strength is broken only between two muscles, and loses no word" {
+  cost = Reserves { legs: each(1, 9, 46), back: each(1, 9, 46), hands: each(1, 9, 46) }
+  has = each(1, 45)
+  needs = Muscle.all
+    .filter(muscle => cost.in_muscle(muscle) > has)
+    .map(muscle => "{cost.in_muscle(muscle)} from your {muscle.name}, where you have {has}")
+  if needs.is_empty() { return }
+  told =
+    refusal(:too_tired(TooTired { cost, left: amounts(has, has, has) }), Floor { turn: :player })
+  check_breaks(told, "That would take {needs.join(",\nand ")}.".lines().map(need => "{need}"))
+}
+
+// The least that any steps can cost in all, if they make a sequence of this length.
+fn least_cost(length: Size) -> Int {
+  List.filled_by(length, at => least_difficulty(at)).sum(difficulty => {
+    costs = Step.all.filter(step => step.difficulty >= difficulty).map(step => step.cost().total())
+    costs.min() else panic("there are steps of each difficulty")
+  })
+}
+
+// What there is to type is never broken, so it only fits because strength runs out.
+test "the longest advice that a duel could call for fits in 80 columns" {
+  // Advice with nine substitutes would be for a turn that leaves ten steps or more. Each of a
+  // dancer's turns leaves two more than their last, and nobody can pay for all of those.
+  lengths = each([2, 4, 6, 8, 10], [3, 5, 7, 9, 11])
+  extras = List.filled_by(9, at => least_difficulty(at))
+  expect Step.all.all(step => step.extra >= step.difficulty)
+  expect lengths.sum(length => least_cost(length)) + extras.sum() > 3 * rests.most
+
+  check_breaks(advice(List.filled(8, Step.tap), amounts(1, 1, 45)) else panic("tap is too dear"), [
+    "You need a substitute to get through this turn.",
+    "One way is `1 chime 2 chime 3 chime 4 chime 5 chime 6 chime 7 chime 8 chime`.",
+  ])
 }

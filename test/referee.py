@@ -61,7 +61,22 @@ def play(seed, steps, with_recaps=False):
                     continue
             print("yield" if rng.random() < 0.04 else reply(), file=game.stdin, flush=True)
     assert game.returncode == 0
+    for line in lines:
+        assert len(line) <= 80 and not line.endswith(" "), line
     return lines
+
+
+def rejoined(lines):
+    """Returns the lines with each answer on just one. It may only have been broken where it had to be."""
+    whole = []
+    for above, line in zip([""] + lines, lines):
+        if whole and re.match(r"(You answer|Your rival answers): .*,$", whole[-1]):
+            next_step = re.match(r"  (\w[^,.]*[,.])", line)[1]
+            assert len(f"{above} {next_step}") > 80
+            whole[-1] += line[1:]
+        else:
+            whole.append(line)
+    return whole
 
 
 def split_recaps(lines):
@@ -74,7 +89,6 @@ def split_recaps(lines):
             continue
         assert others.pop() == ""
         end = lines.index("", at)
-        assert all(len(line) <= 80 for line in lines[at:end])
         recaps.append("\n".join(lines[at + 1 : end]).replace("\n      ", " ").split("\n"))
         at = next(later for later in range(end, len(lines)) if lines[later].startswith(PROMPTS)) + 1
         assert others[end - at :] == lines[end:at]
@@ -153,8 +167,6 @@ def check(lines, recaps, steps):
         offered += prices(line)
         if line.startswith(PROMPTS):
             assert recaps.pop(0) == earlier + round_recap()
-        if re.search(r"\b([Rr]est|tend|gain|Weak|At its end)", line):
-            assert len(line) <= 80
         if line.startswith("==="):
             assert line.endswith(f": you {yields['Your rival']}, rival {yields['You']} ===")
             assert line.startswith("=== You win") == (yields["Your rival"] == 2)
@@ -215,6 +227,6 @@ steps = listed_steps()
 for seed in range(60):
     print("seed", seed)
     lines, recaps = split_recaps(play(seed, steps, with_recaps=True))
-    check(lines, recaps, steps)
+    check(rejoined(lines), recaps, steps)
     if seed < 10:  # Playing every duel twice would double this script's time.
         assert lines == play(seed, steps)
