@@ -109,8 +109,9 @@ test "the finish remembers a weak spot that the rival found and then lost" {
   expect game.respond("1 tap").contains("Your rival is eyeing your hands.")
   game = game.after([:add(:tap), :answer([:sway, :chime]), :add(:arch)])
   expect not game.respond("1 tap").contains("Your rival is eyeing")
-  expect game.respond("quit")
-    .contains("Your weak spot was your hands, and your rival found it, but then lost track of it.")
+  expect game.respond("quit").contains(
+    "Your weak spot was your hands, and your rival found it,\n  but then lost track of it."
+  )
 }
 
 test "a player who can't dance yields without being asked, but is asked at the rest" {
@@ -453,7 +454,7 @@ fn true_verdict(weak_spot: Muscle, guesses: [Muscle?]) -> Text {
   match guesses[guesses.size - 1] {
     some(guess) if guess == weak_spot => "and your rival found it."
     some(guess) => "but your rival took it for your {guess.name}."
-    none if guesses.has(weak_spot) => "and your rival found it, but then lost track of it."
+    none if guesses.has(weak_spot) => "and your rival found it,\n  but then lost track of it."
     none => "and your rival never found it."
   }
 }

@@ -2,7 +2,7 @@ import cli
 import io
 import ./game { Game }
 
-// An endurance duel inspired by Peru's scissors dance. Type `help` in the game for its rules.
+// A duel inspired by Peru's scissors dance. Type `help` in the game for its rules.
 data Options {
   seed: u32?,  // play the duel with this number again
 }

@@ -1,8 +1,6 @@
 // The duel so far, as the player may look back on it.
 part of screen
 
-const line_width = 80
-
 // This is given nothing of the rival's but its moves, since all else is secret until the finish.
 pub fn recap(history: [Played], player: Dancer, rivals_shown: Rounds) -> Text {
   proved require rivals_shown.earlier.size == player.shown.earlier.size
@@ -27,7 +25,7 @@ fn round_recap(round: Size, history: [Played], yours: [Danced], rivals: [Danced]
   moves = history.filter(played => played.was.round_winners.size == round)
   var lines: List<Text> = ["Round {round + 1}"]
   if moves.is_empty() { lines.push("  No moves yet.") }
-  for played in moves { lines.append(move_entry(played.move, played.was)) }
+  for played in moves { lines.push(move_entry(played.move, played.was)) }
   lines.push("  Spent this round: you {spending(yours)}, rival {spending(rivals)}")
   lines
 }
@@ -63,20 +61,20 @@ fn rest_recap(round: Size, player: Dancer) -> Text {
 }
 
 // `floor` is as it was before the move.
-fn move_entry(move: Move, floor: Floor) -> List<Text> {
+fn move_entry(move: Move, floor: Floor) -> Text {
   // The amount is what `Duel.play` charged for this move, and only a yield has none.
   claim before slashed(cost) { is_cost_of(cost, rules.steps_of(move, floor.sequence)) }
   claim if move is :yield { slashed never called } else { slashed called }
 
   who = if floor.turn is :player { "You" } else { "Your rival" }
   match move {
-    :add(step) => ["  {who} added {step.name}: -{slashed(step.cost())}"]
-    :yield => ["  {who} yielded the round."]
+    :add(step) => "  {who} added {step.name}: -{slashed(step.cost())}"
+    :yield => "  {who} yielded the round."
     :answer(answer) => {
       cost = "-{slashed(cost_of(as_danced(floor.sequence, answer)))}"
       swaps = substitutions(floor.sequence, answer)
-      if swaps.is_empty() { return ["  {who} matched the sequence: {cost}"] }
-      wrapped("  {who} answered with", swaps, cost)
+      if swaps.is_empty() { return "  {who} matched the sequence: {cost}" }
+      wrapped(listing("  {who} answered with ", swaps, ": {cost}"), indent: "      ")
     }
   }
 }
@@ -88,17 +86,4 @@ fn substitutions(asked: [Step], answer: [Step]) -> List<Text> {
   }
 
   swaps
-}
-
-// Lists the items after `start`, and breaks a line only between two of them. The amount stays with
-// the last.
-fn wrapped(start: Str, items: [Text], amount: Str) -> List<Text> {
-  var lines = List<Text>(), line: Text = start
-  for at, item in items {
-    piece = if at < items.size - 1 { " {item}," } else { " {item}: {amount}" }
-    if line.size + piece.size > line_width { lines.push(replace(edit line, "     ")) }
-    line.add(piece)
-  }
-
-  lines + [line]
 }

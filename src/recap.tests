@@ -79,7 +79,8 @@ test "a long answer carries on, indented, on the next line" {
 
 test "an answer of any length fits in 80 columns, and loses no word" (pairs: List<(Step, Step)>) {
   floor = Floor { turn: :computer, stage: :answering, sequence: pairs.map(pair => pair.0) }
-  lines = move_entry(:answer(pairs.map(pair => pair.1)), floor)
+  told = move_entry(:answer(pairs.map(pair => pair.1)), floor)
+  lines = told.lines()
   expect lines.all(line => line.size <= 80) and lines[1..].all(line => line.starts_with("      "))
   entry = lines.map(line => "{line.trim()}").join(" ")
   expect entry.count(" for ") == pairs.count(pair => pair.0 != pair.1)

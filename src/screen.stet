@@ -14,6 +14,7 @@ import ./rules
 import ./steps { Danced, Step, cost_of, is_cost_of, listed_total }
 import ./suspicion { Suspicion }
 import ./view { View }
+import ./wrapping { listing, wrapped }
 
 pub fn welcome() -> Text {
   """
@@ -138,8 +139,8 @@ pub fn narrate_untyped(moves: [Played]) -> List<Text> {
 
 fn move_text(side: Side, move: Move, asked: [Step]) -> Text {
   match (side, move) {
-    (:player, :answer(answer)) => "You answer: {answer_text(asked, answer)}."
-    (:computer, :answer(answer)) => "Your rival answers: {answer_text(asked, answer)}."
+    (:player, :answer(answer)) => answer_text("You answer: ", asked, answer)
+    (:computer, :answer(answer)) => answer_text("Your rival answers: ", asked, answer)
     (:player, :add(step)) => "You add {step.name}: {description(step)}."
     (:computer, :add(step)) => "Your rival adds {step.name}: {description(step)}."
     (:player, :yield) => "You lower your blades, and yield the round."
@@ -147,7 +148,7 @@ fn move_text(side: Side, move: Move, asked: [Step]) -> Text {
   }
 }
 
-fn answer_text(asked: [Step], answer: [Step]) -> Text {
+fn answer_text(start: Str, asked: [Step], answer: [Step]) -> Text {
   var parts = List<Text>()
   for at, step in answer {
     parts.push(
@@ -155,7 +156,7 @@ fn answer_text(asked: [Step], answer: [Step]) -> Text {
     )
   }
 
-  parts.join(", ")
+  wrapped(listing(start, parts, "."))
 }
 
 pub fn prompt(view: View) -> Text {
@@ -234,7 +235,10 @@ fn advice(sequence: [Step], left: Reserves) -> Text? {
   answer = answers.with_a_step_to_spare(sequence, left).first()
     else return "No answer would leave you enough for a new step."
   if answer.steps == sequence { return none }
-  "You need a substitute to get through this turn. One way is `{commands.spell_answer(sequence, answer.steps)}`."
+  wrapped([
+    "You need a substitute to get through this turn.",
+    "One way is `{commands.spell_answer(sequence, answer.steps)}`.",
+  ])
 }
 
 fn out_of_strength(floor: Floor) -> Text {
@@ -311,7 +315,7 @@ pub fn refusal(reason: Refusal, floor: Floor) -> Text {
       needs = short.map(
         muscle => "{tired.cost.in_muscle(muscle)} from your {muscle.name}, where you have {tired.left.in_muscle(muscle)}"
       )
-      "That would take {needs.join(", and ")}."
+      wrapped(listing("That would take ", needs, ".", conjunction: "and "))
     }
   }
 }
@@ -337,12 +341,14 @@ pub fn reveal_reserves(player: Dancer, computer: Dancer) -> Text {
   claim reserves_row("Your rival ends with", computer.left) called
 
   weak_spot = player.weak_spot()
-  reading = match Suspicion(player.shown).weak_spot() {
-    none if suspicion.was_ever_suspected(player.shown, weak_spot) =>
-      "and your rival found it, but then lost track of it"
-    none => "and your rival never found it"
-    some(guess) if guess == weak_spot => "and your rival found it"
-    some(guess) => "but your rival took it for your {guess.name}"
+  reading: List<Text> = match Suspicion(player.shown).weak_spot() {
+    none if suspicion.was_ever_suspected(player.shown, weak_spot) => [
+      "and your rival found it",
+      "but then lost track of it",
+    ]
+    none => ["and your rival never found it"]
+    some(guess) if guess == weak_spot => ["and your rival found it"]
+    some(guess) => ["but your rival took it for your {guess.name}"]
   }
 
   [
@@ -355,7 +361,7 @@ pub fn reveal_reserves(player: Dancer, computer: Dancer) -> Text {
     "",
     reveal_rounds(player, computer),
     "",
-    "Your weak spot was your {weak_spot.name}, {reading}.",
+    wrapped(listing("Your weak spot was ", ["your {weak_spot.name}"] + reading, ".")),
     "Your rival's weak spot was the {computer.weak_spot().name}.",
   ].join("\n")
 }

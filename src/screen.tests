@@ -12,7 +12,7 @@ test "advice comes only when matching wouldn't get the player through the turn" 
 test "a refusal names each muscle that falls short" {
   tired = TooTired { cost: Step.leap.cost(), left: Reserves { legs: 3, back: 1 } }
   expect refusal(:too_tired(tired), Floor { turn: :player })
-    == "That would take 4 from your legs, where you have 3, and 1 from your hands, where you have 0."
+    == "That would take 4 from your legs, where you have 3,\n  and 1 from your hands, where you have 0."
 }
 
 test "the list has both costs of every step" {
