@@ -10,8 +10,18 @@ pub fn wrapped(phrases: [Text], indent: Str = "  ") -> Text {
 
 // Every line but the first leaves room for the indent.
 fn filled_lines(phrases: [Text], indent: Size) -> List<Text> {
+  // Nothing is lost, repeated or moved.
+  claim result.join(" ") == phrases.join(" ")
+  claim if every phrase in phrases { indent + phrase.size <= 80 } {
+    every at, line in result {
+      (if at == 0 { 0 } else { indent }) + line.size <= 80
+    }
+  }
+
   var lines = List<Text>()
-  for phrase in phrases {
+  for at, phrase in phrases {
+    invariant lines.join(" ") == phrases[..at].join(" ") and lines.is_empty() == (at == 0)
+
     room = if lines.size == 1 { line_width } else { line_width - indent }
     if edit lines.last() is some(line) and line.size + 1 + phrase.size <= room {
       line.add(" {phrase}")
