@@ -1,5 +1,6 @@
 import ./duel { Floor, Stage }
 import ./estimate
+import ./helpers { reply_to }
 import ./reserves { Muscle, Reserves }
 import ./rounds { Rounds }
 import ./steps { Step }
@@ -419,6 +420,30 @@ test "nothing that the rival does or thinks depends on what the player tends" {
     expect rivals_thoughts(other.respond("tend legs")) == rivals_thoughts(reply)
     expect other.contest.duel.computer == game.contest.duel.computer
     expect other.contest.rng.stand_in() == game.contest.rng.stand_in()
+  }
+}
+
+// Had the rival weighed its own steps in this duel, it would have tended the back.
+test "the rival chooses what to tend by the player's steps" {
+  expect reply_to(109, ["match", "arch", "match", "arch", "tend back", "quit"])
+    .contains("Your rival tended the legs and")
+}
+
+test "at every rest, the player's true secret has some weight, whatever they tend" {
+  seed = each(0..20)
+  var game = Game(u32(seed), 2), rng = random.new(seed)
+  _ = game.begin()
+  while not game.is_over() {
+    if game.contest.duel.floor.stage is :resting {
+      for muscle in Muscle.all {
+        var player = copy game.contest.duel.player
+        player.rest(muscle)
+        weighed = Suspicion(player.shown)
+        expect weighed.weights[weighed.secrets.find(player.secret) else panic("ruled out")] > 0.0
+      }
+    }
+
+    _ = game.respond(legal_line(game.contest.duel, edit rng))
   }
 }
 

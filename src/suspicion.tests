@@ -64,3 +64,10 @@ test "a suspicion from an earlier round wasn't held in this one" {
   expect was_ever_suspected(shown, :hands)
   expect not was_ever_suspected(shown.after_rest(), :hands)
 }
+
+test "after a rest, every secret that fits the steps gets drawn" {
+  suspicion = Suspicion.new(Rounds { earlier: [spending(34, 18, 0) + [swapped(:sway, :tap)]] })
+  var rng = random.new(1), drawn = Set<Secret>()
+  for _ in 0..50_000 { drawn.add(suspicion.draw(edit rng)) }
+  expect drawn == Set.of(suspicion.secrets)
+}
