@@ -63,6 +63,22 @@ pub fn take_turn(view: View, effort: Int, edit rng: random.Rng) -> List<Move> us
 
 // Call this at a rest, before either dancer has had it.
 pub fn muscle_to_tend(view: View, effort: Int, edit rng: random.Rng) -> Muscle uses nothing {
+  spec other_shown = view.other_shown.after_rest()
+
+  // Each guess is drawn from all the secrets that fit the other dancer's steps and this rest.
+  claim before Suspicion.draw(weighed, _) {
+    last Suspicion.new(other_shown) returned suspected and identical(weighed, suspected)
+  }
+
+  // Each is rehearsed, with the other dancer having just the reserves that it would leave them.
+  claim after Suspicion.draw(_, _) returned _ { mover_wins called }
+  claim before mover_wins(rehearsal, _) {
+    other = if view.floor.turn == view.side { rehearsal.waiter } else { rehearsal.mover }
+    last Suspicion.draw returned guess and every muscle: Muscle {
+      other.left.in_muscle(muscle) == guess.amount_left(other_shown, muscle)
+    }
+  }
+
   // The most tired muscle wins a tie.
   muscles = Muscle.all.sorted_by(muscle => view.left.in_muscle(muscle))
   best = most_often_winning(

@@ -4,6 +4,7 @@ import random
 import ./computer
 import ./duel { Duel, Floor, Move }
 import ./reserves { Muscle }
+import ./suspicion { Suspicion }
 import ./view { View }
 
 pub type Contest { pub readonly duel: Duel, pub readonly effort: Int, pub readonly rng: random.Rng }
@@ -65,6 +66,13 @@ pub fn Contest.rest(edit self, player_tends: Muscle) {
   // So the type's claim about this decision applies to every rest.
   claim decide_rest(View(old @duel, :computer), old @effort, old @rng) returns _
   claim @duel.player.has_rested(old @duel.player, player_tends)
+
+  // Whatever the player tends, the computer weighs their steps as the rest leaves them, and their
+  // true secret. Those two decide the player's reserves.
+  claim if @effort > 0 { Suspicion.new called and Suspicion.draw called }
+  claim every Suspicion.new(shown) returned weighed {
+    shown == @duel.player.shown and weighed.secrets.has(@duel.player.secret)
+  }
 
   decision = decide_rest(View(@duel, :computer), @effort, @rng)
   @rng = decision.rng
