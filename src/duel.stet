@@ -43,6 +43,9 @@ pub fn Floor.rounds_won(self, side: Side) -> Int { @round_winners.count(winner =
 // One move as the audience saw it, with the floor before and after.
 pub data Played { move: Move, was: Floor, now: Floor }
 
+// The round that the move was made in, counting from 0.
+pub fn Played.round(self) -> Size { @was.round_winners.size }
+
 pub type Duel {
   pub readonly player: Dancer,
   pub readonly computer: Dancer,
@@ -111,6 +114,11 @@ pub fn Duel.play(edit self, move: Move) {
   claim if succeeds { rules.leads_to(move, old @floor, @floor) }
   claim if succeeds {
     @history == old @history + [Played { move, was: old @floor, now: @floor }]
+  }
+
+  // The history puts a move in the round that it's charged to.
+  claim if succeeds {
+    @history[@history.size - 1].round() == @dancer(mover).shown.earlier.size
   }
 
   claim never panics

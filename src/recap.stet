@@ -5,9 +5,13 @@ part of screen
 pub fn recap(history: [Played], player: Dancer, rivals_shown: Rounds) -> Text {
   proved require rivals_shown.earlier.size == player.shown.earlier.size
 
-  claim before round_recap(told, _, yours, rivals) {
-    yours == player.shown.in_round(told) and rivals == rivals_shown.in_round(told)
+  claim before round_recap(told, moves, yours, rivals) {
+    moves == history
+      and yours == player.shown.in_round(told)
+      and rivals == rivals_shown.in_round(told)
   }
+
+  claim before rest_recap(told, rested) { rested == player and last round_recap(told) returned _ }
 
   var lines: List<Text> = ["\n=== The duel so far (amounts are legs/back/hands) ==="]
   for round, steps in player.shown.earlier {
@@ -22,7 +26,16 @@ pub fn recap(history: [Played], player: Dancer, rivals_shown: Rounds) -> Text {
 
 // Rounds count from 0. `yours` and `rivals` are the steps that each dancer paid for in this one.
 fn round_recap(round: Size, history: [Played], yours: [Danced], rivals: [Danced]) -> List<Text> {
-  moves = history.filter(played => played.was.round_winners.size == round)
+  spec made = history.filter(played => played.round() == round)
+
+  // The entries are this round's moves, each as it was made and with the sequence that it faced.
+  claim result.size == max(made.size, 1) + 2
+  claim every at, played in made { result[at + 1] == move_entry(played.move, played.was) }
+
+  // Each total stands beside the dancer who paid it.
+  claim result[result.size - 1].ends_with("you {spending(yours)}, rival {spending(rivals)}")
+
+  moves = history.filter(played => played.round() == round)
   var lines: List<Text> = ["Round {round + 1}"]
   if moves.is_empty() { lines.push("  No moves yet.") }
   for played in moves { lines.push(move_entry(played.move, played.was)) }
@@ -32,6 +45,7 @@ fn round_recap(round: Size, history: [Played], yours: [Danced], rivals: [Danced]
 
 fn spending(steps: [Danced]) -> Text {
   claim before slashed(spent) { is_cost_of(spent, steps) }
+  claim last slashed returned amount and result == amount
 
   slashed(cost_of(steps))
 }
@@ -51,6 +65,8 @@ fn rest_recap(round: Size, player: Dancer) -> Text {
     }
   }
 
+  claim last slashed returned amount and result.contains("+{amount}\n")
+
   tended = player.secret.tended[round]
   gain = rests.gain(player.at_end_of(round).left, tended)
   """
@@ -64,7 +80,11 @@ fn rest_recap(round: Size, player: Dancer) -> Text {
 fn move_entry(move: Move, floor: Floor) -> Text {
   // The amount is what `Duel.play` charged for this move, and only a yield has none.
   claim before slashed(cost) { is_cost_of(cost, rules.steps_of(move, floor.sequence)) }
-  claim if move is :yield { slashed never called } else { slashed called }
+  claim if move is :yield {
+    slashed never called
+  } else {
+    last slashed returned amount and result.ends_with("-{amount}")
+  }
 
   who = if floor.turn is :player { "You" } else { "Your rival" }
   match move {

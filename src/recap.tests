@@ -116,6 +116,15 @@ test "a rest gives what the player tended and really gained" {
     """
 }
 
+test "the rival's rest has no muscle and no amount" {
+  expect recap_after(2, ["arch", "match", "vault", "3 leap", "tend hands"]).contains("""
+    Rest 1
+      You tended your hands: +4/4/16
+      Your rival tended a muscle in secret.
+    Round 2
+    """)
+}
+
 test "each round and rest has its own amounts, and none tells what the rival tended" {
   var duel = Duel(amounts(40, 36, 14), amounts(13, 41, 36), :player)
   first: List<Move> = [:add(:leap), :answer([:flip]), :add(:tap), :answer([:flip, :tap]), :yield]
