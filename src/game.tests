@@ -1,20 +1,16 @@
 import ./duel { Floor, Stage }
 import ./estimate
-import ./helpers { reply_to }
+import ./helpers { check_widths, game_after, reply_to }
 import ./reserves { Muscle, Reserves }
 import ./rounds { Rounds }
 import ./steps { Step }
 import ./suspicion { Suspicion }
 
-// In this duel the rival opens, and the player has legs 36, back 39 and hands 15.
-fn begun() -> Game {
-  var game = Game(1)
-  expect game.begin().contains("Your rival adds sway")
-  game
-}
+// With seed 1, the player is dealt 36/39/15, and the rival opens.
+test "the rival may open the duel" { expect reply_to(1, []).contains("Your rival adds sway") }
 
 test "each mistake is explained, and changes nothing" {
-  var game = begun()
+  var game = game_after(1, [])
   for (line, message) in [
     ("", "That isn't a command. Type `help` to see them."),
     ("tap", "Answer the sequence before you add a step."),
@@ -25,12 +21,12 @@ test "each mistake is explained, and changes nothing" {
     ("tend", "That's for a rest. Type `match`, a number and its substitute, or `yield`."),
   ] {
     expect game.respond(line) == message
-    expect game.contest.duel == begun().contest.duel
+    expect game.contest.duel == game_after(1, []).contest.duel
   }
 }
 
 test "a substitution is told and paid for" {
-  var game = begun()
+  var game = game_after(1, [])
   reply = game.respond("1 chime")
   expect reply.starts_with("You answer: chime (instead of sway).\n")
   expect reply.contains("You have                          36      39      12\n")
@@ -74,8 +70,7 @@ test "a line either makes a move or leaves the duel alone" (seed: u32, input: Li
 }
 
 test "the player sees the rival's estimate and suspicion" {
-  var game = begun()
-  expect game.respond("1 tap").contains("""
+  expect reply_to(1, ["1 tap"]).contains("""
       You have                          33      39      15
       Your rival thinks you have      5-42    8-45    8-45
       Your rival may have             8-45    6-43    8-45
@@ -85,9 +80,7 @@ test "the player sees the rival's estimate and suspicion" {
 }
 
 test "the finish reveals both dancers' reserves, and whether a bluff worked" {
-  var game = begun()
-  _ = game.respond("1 tap")
-  expect game.respond("quit") == """
+  expect reply_to(1, ["1 tap", "quit"]) == """
 
     === You leave the duel unfinished: you 0, rival 0 ===
                                       legs    back   hands
@@ -134,17 +127,9 @@ test "a player who can't dance yields without being asked, but is asked at the r
 
 const rest_question = "\nYour rest? Type `tend legs`, `tend back` or `tend hands`."
 
-// The player is dealt 40/36/14, opens, and yields at once. The rival is dealt 13/41/36.
-fn at_a_rest() -> Game {
-  var game = Game(2)
-  _ = game.begin()
-  _ = game.respond("yield")
-  game
-}
-
+// With seed 2, the player is dealt 40/36/14 and opens. The rival is dealt 13/41/36.
 test "a round that doesn't end the duel is followed by a rest" {
-  var game = Game(2)
-  _ = game.begin()
+  var game = game_after(2, [])
   expect game.respond("tend legs") == "That's for a rest. Type the name of a step, or `yield`."
   expect game.respond("yield") == """
     You lower your blades, and yield the round.
@@ -170,7 +155,7 @@ test "whatever is tended, the estimates are the same, and whoever yielded opens"
     ("T B", "back, and gain 4/9/4", "44      45      18"),
     ("tend hands", "hands, and gain 4/4/16", "44      40      30"),
   )
-  var game = at_a_rest()
+  var game = game_after(2, ["yield"])
   expect game.respond(line).starts_with("""
     You tend your {gain}.
     Your rival has rested too.
@@ -192,16 +177,16 @@ test "whatever is tended, the estimates are the same, and whoever yielded opens"
 }
 
 test "at a rest, any other line is refused, and changes nothing" {
-  var game = at_a_rest()
+  var game = game_after(2, ["yield"])
   line =
     each("leap", "l", "match", "yield", "tend", "tend feet", "tend legs back", "t", "1 tap", "")
   expect game.respond(line)
     == "That won't do at a rest. Type `tend legs`, `tend back` or `tend hands`."
-  expect game.contest.duel == at_a_rest().contest.duel
+  expect game.contest.duel == game_after(2, ["yield"]).contest.duel
 }
 
 test "at a rest, `help` and `steps` are followed by the prompt again" {
-  var game = at_a_rest()
+  var game = game_after(2, ["yield"])
   prompt = screen.prompt(View(game.contest.duel, :player))
   expect prompt.ends_with(rest_question)
   expect game.respond("help") == "{screen.help()}\n{prompt}"
@@ -214,7 +199,7 @@ test "the finish tells what each dancer tended and really gained" {
     (Muscle.back, "4/4/4", "17      45      40"),
     (Muscle.hands, "4/4/9", "17      45      45"),
   )
-  var duel = at_a_rest().contest.duel
+  var duel = game_after(2, ["yield"]).contest.duel
   duel.rest(:hands, tended)
   var game = Game(2).with_duel(duel)
   expect game.respond("yield").ends_with("""
@@ -335,10 +320,6 @@ test "no reply before the finish depends on the computer's reserves" {
 
     _ = game.respond(legal_line(game.contest.duel, edit rng))
   }
-}
-
-fn check_widths(text: Str) {
-  for line in text.lines() { expect line.size <= 80 and not line.ends_with(" ") }
 }
 
 // Any answer that the rules allow, whether or not it can be paid for.

@@ -20,9 +20,17 @@ fn steps_costing(cost: Reserves, choices: [Step]) -> List<Danced>? {
   steps_costing(cost, choices[..choices.size - 1])
 }
 
-// The reply to the last of these lines.
-pub fn reply_to(seed: u32, lines: [Str]) -> Text {
+// Begins a game and types these lines. Returns the game, and the last text that it printed.
+pub fn play(seed: u32, lines: [Str]) -> (Game, Text) {
   var game = Game(seed), reply = game.begin()
   for line in lines { reply = game.respond(line) }
-  reply
+  (game, reply)
+}
+
+pub fn game_after(seed: u32, lines: [Str]) -> Game { play(seed, lines).0 }
+
+pub fn reply_to(seed: u32, lines: [Str]) -> Text { play(seed, lines).1 }
+
+pub fn check_widths(text: Str) {
+  for line in text.lines() { expect line.size <= 80 and not line.ends_with(" ") }
 }

@@ -1,5 +1,6 @@
 // These tests run the real main on a simulated machine.
 import server/scenarios { run_command }
+import ./helpers { check_widths }
 
 fn with_game(scene: fn()) { scenarios.run(main, autostart: false, scene) }
 
@@ -69,6 +70,7 @@ test "a seed that's out of range is refused" with scenarios {
 test "`--help` fits in 80 columns" with scenarios {
   with_game(() => {
     help = run_command("--help").stdout
-    expect help.contains("--seed N") and help.lines().all(line => line.size <= 80)
+    expect help.contains("--seed N")
+    check_widths(help)
   })
 }

@@ -1,11 +1,9 @@
 import ./duel { Duel }
-import ./game { Game }
-import ./helpers { amounts, reply_to }
+import ./helpers { amounts, check_widths, game_after, play, reply_to }
 
 // Asks for a recap after these lines. It has to be followed by the prompt that came before it.
 fn recap_after(seed: u32, lines: [Str], command: Str = "recap") -> Text {
-  var game = Game(seed), asked = game.begin()
-  for line in lines { asked = game.respond(line) }
+  var (game, asked) = play(seed, lines)
   reply = game.respond(command)
   title = "\n=== The duel so far (amounts are legs/back/hands) ===\n"
   body = reply.strip_prefix(title) else panic("a recap has a title")
@@ -55,8 +53,8 @@ test "each move is an entry, and an answer has its whole cost" {
 }
 
 test "recaps and refused lines change nothing that follows" {
-  var plain = Game(2), curious = Game(2)
-  expect plain.begin() == curious.begin()
+  var (plain, opening) = play(2, []), (curious, same_opening) = play(2, [])
+  expect opening == same_opening
   for line in ["leap", "2 flip", "kick"] {
     _ = curious.respond("recap")
     expect curious.respond("9 tap") == "The sequence has no step with that number."
@@ -74,14 +72,16 @@ test "a long answer carries on, indented, on the next line" {
       Spent this round: you 23/4/13, rival 4/1/17
     """)
   reply = reply_to(2, ["ring", "match", "vault", "1 kick 2 tap 3 leap 4 kick", "recap"])
-  expect reply.lines().all(line => line.size <= 80) and reply.contains("\nYour new step?")
+  check_widths(reply)
+  expect reply.contains("\nYour new step?")
 }
 
 test "an answer of any length fits in 80 columns, and loses no word" (pairs: List<(Step, Step)>) {
   floor = Floor { turn: :computer, stage: :answering, sequence: pairs.map(pair => pair.0) }
   told = move_entry(:answer(pairs.map(pair => pair.1)), floor)
+  check_widths(told)
   lines = told.lines()
-  expect lines.all(line => line.size <= 80) and lines[1..].all(line => line.starts_with("      "))
+  expect lines[1..].all(line => line.starts_with("      "))
   entry = lines.map(line => "{line.trim()}").join(" ")
   expect entry.count(" for ") == pairs.count(pair => pair.0 != pair.1)
   for at, (asked, given) in pairs {

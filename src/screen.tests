@@ -1,5 +1,5 @@
 import ./dancer { TooTired }
-import ./helpers { amounts, reply_to }
+import ./helpers { amounts, check_widths, reply_to }
 import ./steps { least_difficulty }
 
 test "advice comes only when matching wouldn't get the player through the turn" {
@@ -51,7 +51,7 @@ test "a step of the sequence has its plain price, and its substitutes their dear
 test "the opening text explains the rest, and fits in 80 columns" {
   expect welcome()
     .contains("each tends one muscle in secret. It gains 16\nand the other two gain 4")
-  expect welcome().lines().all(line => line.size <= 80)
+  check_widths(welcome())
 }
 
 test "the opening text and help list `recap`, which has no short form" {
@@ -113,9 +113,9 @@ test "a long closing sentence is broken after a comma" {
 // `text` has to be these phrases, each one whole, with as many on each line as fit in 80 columns.
 fn check_breaks(text: Str, phrases: [Text]) {
   expect text.replace("\n  ", " ") == phrases.join(" ")
+  check_widths(text)
   var told = 0
   for line in text.lines() {
-    expect line.size <= 80
     first = told
     while phrases[first..told].join(" ").size < line.trim_start().size { told += 1 }
     expect line.trim_start() == phrases[first..told].join(" ")
