@@ -1,10 +1,24 @@
 import ./duel { Floor, Stage }
 import ./estimate
-import ./helpers { check_widths, game_after, reply_to }
+import ./helpers { Exchange, check_widths, game_after, legal_line, reply_to, whole_duel }
 import ./reserves { Muscle, Reserves }
 import ./rounds { Rounds }
 import ./steps { Step }
 import ./suspicion { Suspicion }
+
+// Only tests may look inside a game.
+pub fn duel_of(game: Game) -> Duel { game.contest.duel }
+
+fn Game.with_duel(self, take duel: Duel) -> Game {
+  Game { contest: Contest(duel, @contest.effort, @contest.rng) }
+}
+
+// Makes these moves for both dancers, whatever the computer would have chosen.
+fn Game.after(self, moves: [Move]) -> Game {
+  var duel = copy @contest.duel
+  for move in moves { duel.play(move) }
+  @with_duel(duel)
+}
 
 // With seed 1, the player is dealt 36/39/15, and the rival opens.
 test "the rival may open the duel" { expect reply_to(1, []).contains("Your rival adds sway") }
@@ -111,12 +125,9 @@ test "the finish remembers a weak spot that the rival found and then lost" {
 test "a player who can't dance yields without being asked, but is asked at the rest" {
   var forced = List<Text>()
   for seed in 0..40 {
-    var game = Game(u32(seed), 2), rng = random.new(seed)
-    _ = game.begin()
-    while not game.is_over() {
-      reply = game.respond(legal_line(game.contest.duel, edit rng))
+    for Exchange { replied, reply, .. } in whole_duel(seed) {
       if reply.contains("You haven't the strength for any answer.\nYou lower your blades") {
-        expect game.is_over() or reply.ends_with(rest_question)
+        expect replied.is_over() or reply.ends_with(rest_question)
         forced.push(reply)
       }
     }
@@ -223,17 +234,6 @@ test "the finish tells what each dancer tended and really gained" {
     """)
 }
 
-fn Game.with_duel(self, take duel: Duel) -> Game {
-  Game { contest: Contest(duel, @contest.effort, @contest.rng) }
-}
-
-// Makes these moves for both dancers, whatever the computer would have chosen.
-fn Game.after(self, moves: [Move]) -> Game {
-  var duel = copy @contest.duel
-  for move in moves { duel.play(move) }
-  @with_duel(duel)
-}
-
 type DealNumber = Int where 0 <= it < 351
 
 // Any deal can pay for any opening step.
@@ -288,37 +288,21 @@ fn redealt(duel: Duel, side: Side, edit rng: random.Rng) -> Duel {
   again
 }
 
-// Dances on for as long as it can, so that the late rounds are reached.
-fn legal_line(duel: Duel, edit rng: random.Rng) -> Text {
-  (sequence, left) = (duel.floor.sequence, duel.player.left)
-  lines: List<Text> = if duel.floor.stage is :answering {
-    answers.affordable(sequence, left).map(answer => commands.spell_answer(sequence, answer.steps))
-  } else if duel.floor.stage is :resting {
-    Muscle.all.map(muscle => "tend {muscle.name}")
-  } else {
-    answers.additions(sequence, left).map(step => "{step.name}")
-  }
-
-  rng.choice(lines.first_items(3)) else panic("a player who's asked can dance")
-}
-
 test "no reply before the finish depends on the computer's reserves" {
   seed = each(0..12)
-  var game = Game(u32(seed), 2), rng = random.new(seed)
-  _ = game.begin()
-  while not game.is_over() {
+  var rng = random.new(seed)
+  for Exchange { asking, .. } in whole_duel(seed) {
     for line in [
       "help", "steps", "recap", "?!", "match", "1 leap", "vault", "tap", "yield", "t l", "t b",
       "t h",
     ] {
-      var real = copy game, other = game.with_duel(redealt(game.contest.duel, :computer, edit rng))
+      var real = copy asking
+      var other = asking.with_duel(redealt(asking.contest.duel, :computer, edit rng))
       replies = (real.respond(line), other.respond(line))
       if real.contest.duel.history == other.contest.duel.history and not real.is_over() {
         expect replies.0 == replies.1
       }
     }
-
-    _ = game.respond(legal_line(game.contest.duel, edit rng))
   }
 }
 
@@ -332,50 +316,47 @@ fn any_answer(sequence: [Step], edit rng: random.Rng) -> Text {
 }
 
 test "whatever is typed, no line of a duel passes 80 columns or ends in a space" {
-  seed = each(0..40)
-  var game = Game(u32(seed), 2), rng = random.new(seed)
-  check_widths(game.begin())
-  while not game.is_over() {
-    answer = any_answer(game.contest.duel.floor.sequence, edit rng)
+  // Every other line is an answer that may well be refused.
+  var is_reckless = false
+  exchanges = whole_duel(each(0..40), next_line: (duel, edit rng) => {
+    is_reckless = not is_reckless
+    if is_reckless { any_answer(duel.floor.sequence, edit rng) } else { legal_line(duel, edit rng) }
+  })
+
+  check_widths(exchanges[0].shown)
+  for Exchange { asking, reply, .. } in exchanges {
+    check_widths(reply)
     for line in [
       "help", "steps", "recap", "quit", "?!", "match", "1 chime", "1 vault", "99 tap", "1 t 1 t",
       "tap", "vault", "yield", "tend hands",
     ] {
-      var other = copy game
+      var other = copy asking
       check_widths(other.respond(line))
-    }
-
-    check_widths(game.respond(answer))
-    if not game.is_over() {
-      check_widths(game.respond(legal_line(game.contest.duel, edit rng)))
     }
   }
 }
 
 test "a duel with a recap at every prompt goes on exactly as one without" {
   seed = each(0..20)
-  var game = Game(u32(seed), 2), curious = Game(u32(seed), 2), rng = random.new(seed)
-  expect game.begin() == curious.begin()
-  while not game.is_over() {
-    prompt = screen.prompt(View(game.contest.duel, :player))
+  exchanges = whole_duel(seed, effort: 2)
+  var curious = Game(u32(seed), effort: 2)
+  expect curious.begin() == exchanges[0].shown
+  for Exchange { asking, line, reply, .. } in exchanges {
+    prompt = screen.prompt(View(asking.contest.duel, :player))
     expect curious.respond("recap").ends_with("\n{prompt}")
-    line = legal_line(game.contest.duel, edit rng)
-    expect curious.respond(line) == game.respond(line)
+    expect curious.respond(line) == reply
   }
 }
 
 test "in every round, the computer's moves don't depend on the player's reserves" {
   seed = each(0..40)
-  var game = Game(u32(seed), 3), rng = random.new(seed)
-  _ = game.begin()
-  while not game.is_over() {
-    var other = game.with_duel(redealt(game.contest.duel, :player, edit rng))
-    line = legal_line(game.contest.duel, edit rng)
-    _ = game.respond(line)
+  var rng = random.new(seed)
+  for Exchange { asking, line, replied, .. } in whole_duel(seed, effort: 3) {
+    var other = asking.with_duel(redealt(asking.contest.duel, :player, edit rng))
     _ = other.respond(line)
 
     // The duels may only part where one player can make a move that the other can't.
-    (ours, theirs) = (game.contest.duel.history, other.contest.duel.history)
+    (ours, theirs) = (replied.contest.duel.history, other.contest.duel.history)
     for at, played in ours {
       if theirs.get(at) != played {
         expect played.was.turn is :player
@@ -384,23 +365,19 @@ test "in every round, the computer's moves don't depend on the player's reserves
     }
 
     if ours == theirs {
-      expect game.contest.duel.computer == other.contest.duel.computer
-      expect game.contest.rng.stand_in() == other.contest.rng.stand_in()
+      expect replied.contest.duel.computer == other.contest.duel.computer
+      expect replied.contest.rng.stand_in() == other.contest.rng.stand_in()
     }
   }
 }
 
 test "nothing that the rival does or thinks depends on what the player tends" {
-  seed = each(0..20)
-  var game = Game(u32(seed), 3), rng = random.new(seed)
-  _ = game.begin()
-  while not game.is_over() {
-    var other = copy game
-    reply = game.respond(legal_line(game.contest.duel, edit rng))
-    if other.contest.duel.floor.stage is not :resting { continue }
+  for Exchange { asking, replied, reply, .. } in whole_duel(each(0..20), effort: 3) {
+    if asking.contest.duel.floor.stage is not :resting { continue }
+    var other = copy asking
     expect rivals_thoughts(other.respond("tend legs")) == rivals_thoughts(reply)
-    expect other.contest.duel.computer == game.contest.duel.computer
-    expect other.contest.rng.stand_in() == game.contest.rng.stand_in()
+    expect other.contest.duel.computer == replied.contest.duel.computer
+    expect other.contest.rng.stand_in() == replied.contest.rng.stand_in()
   }
 }
 
@@ -411,20 +388,14 @@ test "the rival chooses what to tend by the player's steps" {
 }
 
 test "at every rest, the player's true secret has some weight, whatever they tend" {
-  seed = each(0..20)
-  var game = Game(u32(seed), 2), rng = random.new(seed)
-  _ = game.begin()
-  while not game.is_over() {
-    if game.contest.duel.floor.stage is :resting {
-      for muscle in Muscle.all {
-        var player = copy game.contest.duel.player
-        player.rest(muscle)
-        weighed = Suspicion(player.shown)
-        expect weighed.weights[weighed.secrets.find(player.secret) else panic("ruled out")] > 0.0
-      }
+  for Exchange { asking, .. } in whole_duel(each(0..20)) {
+    if asking.contest.duel.floor.stage is not :resting { continue }
+    for muscle in Muscle.all {
+      var player = copy asking.contest.duel.player
+      player.rest(muscle)
+      weighed = Suspicion(player.shown)
+      expect weighed.weights[weighed.secrets.find(player.secret) else panic("ruled out")] > 0.0
     }
-
-    _ = game.respond(legal_line(game.contest.duel, edit rng))
   }
 }
 
@@ -434,13 +405,11 @@ fn rivals_thoughts(reply: Str) -> List<Text> {
 
 test "in every round, what the rival is said to think doesn't depend on the player's reserves" {
   seed = each(0..40)
-  var game = Game(u32(seed), 2), rng = random.new(seed)
-  _ = game.begin()
-  while not game.is_over() {
-    other = redealt(game.contest.duel, :player, edit rng)
-    thoughts = rivals_thoughts(screen.prompt(View(game.contest.duel, :player)))
+  var rng = random.new(seed)
+  for Exchange { asking, .. } in whole_duel(seed) {
+    other = redealt(asking.contest.duel, :player, edit rng)
+    thoughts = rivals_thoughts(screen.prompt(View(asking.contest.duel, :player)))
     expect thoughts.size >= 2 and thoughts == rivals_thoughts(screen.prompt(View(other, :player)))
-    _ = game.respond(legal_line(game.contest.duel, edit rng))
   }
 }
 
@@ -484,36 +453,30 @@ fn check_finish(finish: Str, noted: [Noted]) {
 
 test "whenever the duel ends, the finish agrees with the guesses that were shown" {
   seed = each(0..200)
-  var game = Game(u32(seed), 2), rng = random.new(seed)
-  var noted: List<Noted> = [note_start(game.contest.duel)], reply = game.begin()
-  while not game.is_over() {
-    is_resting = game.contest.duel.floor.stage is :resting
+  exchanges = whole_duel(seed)
+  var noted: List<Noted> = [note_start(Game(u32(seed)).contest.duel)]
+  for Exchange { asking, shown, line, .. } in exchanges {
+    duel = asking.contest.duel
+    is_resting = duel.floor.stage is :resting
 
     // A rest's prompt doesn't show the guess that the round's last move led to.
-    expect not (is_resting and reply.contains("eyeing"))
-    guess = if is_resting {
-      Suspicion(game.contest.duel.player.shown).weak_spot()
-    } else {
-      eyed_in(reply)
-    }
-
+    expect not (is_resting and shown.contains("eyeing"))
+    guess = if is_resting { Suspicion(duel.player.shown).weak_spot() } else { eyed_in(shown) }
     noted[noted.size - 1].guesses.push(guess)
-    var quitter = copy game
+    var quitter = copy asking
     check_finish(quitter.respond("quit"), noted)
-    line = legal_line(game.contest.duel, edit rng)
-    if commands.parse(line, game.contest.duel.floor.sequence) is :tend(muscle) {
+    if commands.parse(line, duel.floor.sequence) is :tend(muscle) {
       // The reply may go on to the rival's opening step, so look at the rest by itself.
-      var rested = copy game.contest
+      var rested = copy asking.contest
       rested.rest(muscle)
       noted.push(note_start(rested.duel))
     }
-
-    reply = game.respond(line)
   }
 
   // No prompt follows the last move, so the guess that it led to isn't shown.
-  noted[noted.size - 1].guesses.push(Suspicion(game.contest.duel.player.shown).weak_spot())
-  check_finish(reply, noted)
+  last = exchanges[exchanges.size - 1]
+  noted[noted.size - 1].guesses.push(Suspicion(last.replied.contest.duel.player.shown).weak_spot())
+  check_finish(last.reply, noted)
 }
 
 test "one dancer's weak spot says nothing of the other's, or of who opens" {

@@ -1,6 +1,10 @@
 // Shorthand that several files of tests share.
-import ./game { Game }
-import ./reserves { Reserves }
+import random
+import ./answers
+import ./commands
+import ./duel { Duel }
+import ./game { Game, duel_of }
+import ./reserves { Muscle, Reserves }
 import ./steps { Danced, Step }
 
 pub fn amounts(legs: Int, back: Int, hands: Int) -> Reserves { Reserves { legs, back, hands } }
@@ -30,6 +34,43 @@ pub fn play(seed: u32, lines: [Str]) -> (Game, Text) {
 pub fn game_after(seed: u32, lines: [Str]) -> Game { play(seed, lines).0 }
 
 pub fn reply_to(seed: u32, lines: [Str]) -> Text { play(seed, lines).1 }
+
+// Dances on for as long as it can, so that the late rounds are reached.
+pub fn legal_line(duel: Duel, edit rng: random.Rng) -> Text {
+  (sequence, left) = (duel.floor.sequence, duel.player.left)
+  lines: List<Text> = if duel.floor.stage is :answering {
+    answers.affordable(sequence, left).map(answer => commands.spell_answer(sequence, answer.steps))
+  } else if duel.floor.stage is :resting {
+    Muscle.all.map(muscle => "tend {muscle.name}")
+  } else {
+    answers.additions(sequence, left).map(step => "{step.name}")
+  }
+
+  rng.choice(lines.first_items(3)) else panic("a player who's asked can dance")
+}
+
+// One line of a duel. `asking` is the game that had just printed `shown`, and `replied` is the same
+// game once it has taken `line` and printed `reply`.
+pub data Exchange { asking: Game, shown: Text, line: Text, replied: Game, reply: Text }
+
+// Plays a duel to its end, against a rival that only thinks briefly.
+pub fn whole_duel(
+  seed: Int,
+  effort: Int = 2,
+  next_line: fn(Duel, edit random.Rng) -> Text = legal_line,
+) -> List<Exchange> {
+  var game = Game(u32(seed), effort), rng = random.new(seed)
+  var shown = game.begin(), exchanges = List<Exchange>()
+  while not game.is_over() {
+    asking = game
+    line = next_line(duel_of(game), edit rng)
+    reply = game.respond(line)
+    exchanges.push(Exchange { asking, shown, line, replied: game, reply })
+    shown = reply
+  }
+
+  exchanges
+}
 
 pub fn check_widths(text: Str) {
   for line in text.lines() { expect line.size <= 80 and not line.ends_with(" ") }
