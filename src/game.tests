@@ -41,6 +41,23 @@ test "a substitution is told and paid for" {
   expect game.respond("match") == "There's nothing to answer now. Add a step, or yield."
 }
 
+test "a step given as its own substitute is a plain match" {
+  reply = reply_to(1, ["1 sway"])
+  expect reply.starts_with("You answer: sway.\n")
+  expect reply.contains("You have                          36      37      15\n")
+}
+
+test "a new step that's too easy is refused, and changes nothing" {
+  var game = game_after(2, ["leap", "2 flip"])
+  before = duel_of(game)
+  expect game.respond("tap") == "By now a new step has to be of difficulty 2 or more."
+  expect duel_of(game) == before and before.floor.turn is :player
+}
+
+test "`?` and `H` both ask for help" {
+  expect reply_to(2, [each("?", "H")]) == reply_to(2, ["help"])
+}
+
 type Position = Int where 0 <= it <= 5
 
 type Typed =

@@ -61,6 +61,16 @@ test "a muscle is tended only at a rest, and only once" with scenarios {
   })
 }
 
+test "the highest seed is accepted, and `q` quits" with scenarios {
+  with_game(() => {
+    run = run_command("--seed 4294967295", input: "q\n")
+    expect run.exit_code == 0 and run == run_command("--seed 4294967295", input: "quit\n")
+    expect run.stdout.contains("You began with                    16      37      37\n")
+    expect run.stdout.contains("Your rival began with             36      41      13\n")
+    expect run.stdout.ends_with("\nTo dance this duel again, use --seed 4294967295.\n")
+  })
+}
+
 test "a seed that's out of range is refused" with scenarios {
   with_game(() => {
     for seed in ["-1", "4294967296", "x"] { expect run_command("--seed {seed}").exit_code == 2 }

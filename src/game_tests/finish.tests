@@ -55,6 +55,24 @@ test "the finish tells what each dancer tended and really gained" {
     """)
 }
 
+test "the player can win in three rounds, and the finish tells of both rests" {
+  finish = reply_to(64, [
+    "leap", "match", "leap", "match", "leap", "tend hands", "match", "flip", "match", "leap",
+    "tend hands", "vault", "match", "vault", "match", "leap",
+  ])
+  expect finish.contains("\n=== You win the duel: you 2, rival 1 ===\n")
+  expect finish.contains("You end with                       2       0       2\n")
+  expect finish.contains("Your rival ends with               0       8       4\n")
+  (first, some(second)) = finish.cut_text("  Rest 2") else panic("there were two rests")
+  expect first.contains("Your rival tended the legs")
+    and second.contains("Your rival tended the back")
+  expect finish.ends_with("""
+
+    Your weak spot was your back, and your rival found it.
+    Your rival's weak spot was the legs.
+    """)
+}
+
 // Makes these moves for both dancers, whatever the computer would have chosen.
 fn after_moves(game: Game, moves: [Move]) -> Game {
   var duel = duel_of(game)

@@ -74,6 +74,29 @@ test "at a rest, `help` and `steps` are followed by the prompt again" {
   expect game.respond("steps") == "{screen.step_list()}\n{prompt}"
 }
 
+test "yielding after an answer gives nothing back" {
+  reply = reply_to(2, ["leap", "2 flip", "yield"])
+  expect reply.contains("You have                          31      27      11\n")
+  expect reply.contains("""
+      tend legs    45/31/15
+      tend back    35/43/15
+      tend hands   35/31/27
+    Your rest?
+    """)
+}
+
+test "a player whose answer leaves too little for a new step goes straight to the rest" {
+  reply = reply_to(2, ["leap", "match", "flip", "match"])
+  expect reply.starts_with("""
+    You answer: leap, vault, flip, arch.
+    You haven't the strength for a new step.
+    You lower your blades, and yield the round.
+
+    """)
+  expect reply.contains("You have                          24      20       0\n")
+  expect reply.ends_with(rest_question)
+}
+
 test "a player who can't dance yields without being asked, but is asked at the rest" {
   var forced = List<Text>()
   for seed in 0..40 {
