@@ -75,3 +75,16 @@ pub fn whole_duel(
 pub fn check_widths(text: Str) {
   for line in text.lines() { expect line.size <= 80 and not line.ends_with(" ") }
 }
+
+// `text` has to be these phrases, each one whole, with as many on each line as fit in 80 columns.
+pub fn check_breaks(text: Str, phrases: [Text]) {
+  expect text.replace("\n  ", " ") == phrases.join(" ")
+  check_widths(text)
+  var told = 0
+  for line in text.lines() {
+    first = told
+    while phrases[first..told].join(" ").size < line.trim_start().size { told += 1 }
+    expect line.trim_start() == phrases[first..told].join(" ")
+    if phrases.get(told) is some(next) { expect "{line} {next}".size > 80 }
+  }
+}

@@ -90,6 +90,19 @@ test "the finish remembers a weak spot that the rival found and then lost" {
   )
 }
 
+test "a long closing sentence is broken after a comma" {
+  lines = [
+    "match", "sway", "3 kick", "kick", "5 flip", "leap", "tend hands", "match", "sway", "match",
+    "arch", "3 vault", "vault",
+  ]
+  expect reply_to(48, lines).contains("""
+
+    Your weak spot was your hands, and your rival found it,
+      but then lost track of it.
+
+    """)
+}
+
 fn eyed_in(reply: Str) -> Muscle? {
   Muscle.all.first_where(muscle => reply.contains("Your rival is eyeing your {muscle.name}."))
 }

@@ -1,5 +1,5 @@
-import ./duel { Duel }
-import ./helpers { amounts, check_widths, game_after, play, reply_to }
+import ../duel { Duel }
+import ../helpers { amounts, check_widths, game_after, play, reply_to }
 
 // Asks for a recap after these lines. It has to be followed by the prompt that came before it.
 fn recap_after(seed: u32, lines: [Str], command: Str = "recap") -> Text {
