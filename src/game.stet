@@ -45,7 +45,7 @@ spec fn is_forced(move: Move, duel: Duel) -> Bool {
 
 // The text ends with the closing table, made from this duel's dancers.
 spec fn ends_with_reveal(text: Str, duel: Duel) -> Bool {
-  any screen.reveal_reserves(player, rival) returned closing {
+  any screen.reveal_all(player, rival) returned closing {
     player == duel.player and rival == duel.computer and text.ends_with(closing)
   }
 }
@@ -55,7 +55,7 @@ pub fn Game.begin(edit self) -> Text {
   claim Duel.rest never called
   claim @has_quit == old @has_quit
   claim @is_over() or @awaits_player()
-  claim if @is_over() { screen.reveal_reserves called } else { screen.reveal_reserves never called }
+  claim if @is_over() { screen.reveal_all called } else { screen.reveal_all never called }
   claim if @is_over() { ends_with_reveal(result, @contest.duel) }
 
   var lines: List<Text> = [screen.welcome(), screen.round_heading(@contest.duel.floor)]
@@ -72,7 +72,7 @@ pub fn Game.respond(edit self, line: Str) -> Text {
   spec was = old @contest.duel
 
   claim @is_over() or @awaits_player()
-  claim if @is_over() { screen.reveal_reserves called } else { screen.reveal_reserves never called }
+  claim if @is_over() { screen.reveal_all called } else { screen.reveal_all never called }
   claim if @is_over() { ends_with_reveal(result, @contest.duel) }
 
   // No move is made for the player but the one typed, or a yield when nothing else is left.
@@ -151,14 +151,14 @@ fn Game.advance(edit self, edit lines: List<Text>) {
   claim before computer.take_turn(seen, _, _) { seen.side is :computer }
   claim before screen.prompt(seen) { seen.side is :player }
   claim @is_over() or @awaits_player()
-  claim if @is_over() { screen.reveal_reserves called } else { screen.reveal_reserves never called }
+  claim if @is_over() { screen.reveal_all called } else { screen.reveal_all never called }
 
   told = @contest.duel.history.size
   @play_on()
   lines.append(screen.narrate_untyped(@contest.duel.history[told..]))
   if @is_over() {
     lines.push(screen.outcome(@contest.duel.floor))
-    lines.push(screen.reveal_reserves(@contest.duel.player, @contest.duel.computer))
+    lines.push(screen.reveal_all(@contest.duel.player, @contest.duel.computer))
   } else {
     lines.push(screen.prompt(View(@contest.duel, :player)))
   }

@@ -14,24 +14,24 @@ pub fn outcome(floor: Floor) -> Text {
 }
 
 // This is the only text that's made from the computer's reserves.
-pub fn reveal_reserves(player: Dancer, computer: Dancer) -> Text {
+pub fn reveal_all(player: Dancer, computer: Dancer) -> Text {
   claim reserves_row("You began with", player.secret.dealt) called
   claim reserves_row("You end with", player.left) called
   claim estimate_row("Your rival thought you had", player.shown) called
   claim reserves_row("Your rival began with", computer.secret.dealt) called
   claim reserves_row("Your rival ends with", computer.left) called
 
-  weak_spot = player.weak_spot()
-  reading: List<Text> = match Suspicion(player.shown).weak_spot() {
-    none if suspicion.was_ever_suspected(player.shown, weak_spot) => [
-      "and your rival found it",
-      "but then lost track of it",
-    ]
-    none => ["and your rival never found it"]
-    some(guess) if guess == weak_spot => ["and your rival found it"]
-    some(guess) => ["but your rival took it for your {guess.name}"]
-  }
+  """
+    {reveal_reserves(player, computer)}
 
+    {reveal_rounds(player, computer)}
+
+    {judge_rivals_guess(player)}
+    Your rival's weak spot was the {computer.weak_spot().name}.
+    """
+}
+
+fn reveal_reserves(player: Dancer, computer: Dancer) -> Text {
   [
     heading_row(),
     reserves_row("You began with", player.secret.dealt),
@@ -39,11 +39,6 @@ pub fn reveal_reserves(player: Dancer, computer: Dancer) -> Text {
     estimate_row("Your rival thought you had", player.shown),
     reserves_row("Your rival began with", computer.secret.dealt),
     reserves_row("Your rival ends with", computer.left),
-    "",
-    reveal_rounds(player, computer),
-    "",
-    wrapped(listing("Your weak spot was ", ["your {weak_spot.name}"] + reading, ".")),
-    "Your rival's weak spot was the {computer.weak_spot().name}.",
   ].join("\n")
 }
 
@@ -81,4 +76,20 @@ fn reveal_round(player: Dancer, computer: Dancer) -> Text {
       Round {player.shown.earlier.size + 1}   Weak spots: your {yours.name}, and your rival's {rivals.name}.
                 At its end, your rival {guess}.
     """
+}
+
+// Names the player's weak spot in the last round begun, and says whether the rival found it.
+fn judge_rivals_guess(player: Dancer) -> Text {
+  weak_spot = player.weak_spot()
+  reading: List<Text> = match Suspicion(player.shown).weak_spot() {
+    none if suspicion.was_ever_suspected(player.shown, weak_spot) => [
+      "and your rival found it",
+      "but then lost track of it",
+    ]
+    none => ["and your rival never found it"]
+    some(guess) if guess == weak_spot => ["and your rival found it"]
+    some(guess) => ["but your rival took it for your {guess.name}"]
+  }
+
+  wrapped(listing("Your weak spot was ", ["your {weak_spot.name}"] + reading, "."))
 }
