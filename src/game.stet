@@ -10,7 +10,7 @@ import ./deals
 import ./duel { Duel, Move, Side }
 import ./reserves { Reserves }
 import ./rules
-import ./screen
+import ./screen { Objection }
 import ./view { View }
 
 pub type Game { contest: Contest, has_quit: Bool = false }
@@ -115,20 +115,32 @@ pub fn Game.respond(edit self, line: Str) -> Text {
     == (@contest.duel.floor.stage is :finished
       or commands.parse(line, was.floor.sequence) returns :quit)
 
-  stage = @contest.duel.floor.stage
-  command = commands.parse(line, @contest.duel.floor.sequence) catch e {
-    return screen.mistake(e, stage)
+  var lines = List<Text>()
+  @obey(line, edit lines) catch objection {
+    return screen.refusal(objection, @contest.duel.floor.stage)
   }
 
-  var lines = List<Text>()
+  @advance(edit lines)
+  lines.join("\n")
+}
+
+// Does what the line asks and tells of it, or fails with an Objection.
+fn Game.obey(edit self, line: Str, edit lines: List<Text>) {
+  proved require @contest.duel.floor.turn is :player or @contest.duel.floor.stage is :resting
+
+  is_resting = @contest.duel.floor.stage is :resting
+  command = commands.parse(line, @contest.duel.floor.sequence) catch e {
+    fail Objection.mistyped(e)
+  }
+
   match command {
+    :move(_) if is_resting => fail Objection.refused_move(:wrong_stage)
     :move(move) => {
-      if stage is :resting { return screen.out_of_place(stage) }
-      @contest.move_player(move) catch e { return screen.refusal(e, @contest.duel.floor) }
+      @contest.move_player(move) catch e { fail Objection.refused_move(e) }
       lines.push(screen.narrate(@contest.duel.history[@contest.duel.history.size - 1]))
     }
+    :tend(_) if not is_resting => fail Objection.tend_in_a_round
     :tend(muscle) => {
-      if stage is not :resting { return screen.out_of_place(stage) }
       lines.push(screen.narrate_rest(muscle, View(@contest.duel, :player)))
       @contest.rest(muscle)
     }
@@ -140,9 +152,6 @@ pub fn Game.respond(edit self, line: Str) -> Text {
     :help => lines.push(screen.help())
     :quit => @has_quit = true
   }
-
-  @advance(edit lines)
-  lines.join("\n")
 }
 
 // Plays on, and then tells what happened and what comes next.

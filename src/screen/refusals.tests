@@ -3,7 +3,7 @@ import ../helpers { amounts, check_breaks, reply_to }
 
 test "a refusal names each muscle that falls short" {
   tired = TooTired { cost: Step.leap.cost(), left: Reserves { legs: 3, back: 1 } }
-  expect refusal(:too_tired(tired), Floor { turn: :player })
+  expect refusal(:refused_move(:too_tired(tired)), :adding)
     == "That would take 4 from your legs, where you have 3,\n  and 1 from your hands, where you have 0."
 }
 
@@ -22,6 +22,6 @@ test "any refusal for lack of strength is broken only between two muscles, and l
     .map(muscle => "{cost.in_muscle(muscle)} from your {muscle.name}, where you have {has}")
   if needs.is_empty() { return }
   told =
-    refusal(:too_tired(TooTired { cost, left: amounts(has, has, has) }), Floor { turn: :player })
+    refusal(:refused_move(:too_tired(TooTired { cost, left: amounts(has, has, has) })), :adding)
   check_breaks(told, "That would take {needs.join(",\nand ")}.".lines().map(need => "{need}"))
 }
