@@ -1,7 +1,7 @@
 // Reads what the player types. Whether a move is allowed is for the duel to say.
-import ./duel { Move }
+import ./duel { Move, as_danced }
 import ./reserves { Muscle }
-import ./steps { Step }
+import ./steps { Step, substitutions_in }
 
 pub type Command = move(Move) | tend(Muscle) | recap | list_steps | help | quit
 
@@ -54,10 +54,7 @@ fn substitute(sequence: [Step], words: [Str]) -> List<Step> {
 
 // What to type in order to give this answer.
 pub fn spell_answer(sequence: [Step], answer: [Step]) -> Text {
-  var pairs = List<Text>()
-  for at, step in answer {
-    if step != sequence[at] { pairs.push("{at + 1} {step.name}") }
-  }
-
-  if pairs.is_empty() { "match" } else { pairs.join(" ") }
+  swaps = substitutions_in(as_danced(sequence, answer))
+  if swaps.is_empty() { return "match" }
+  swaps.map(swapped => "{swapped.position} {swapped.given.name}").join(" ")
 }

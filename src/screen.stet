@@ -12,7 +12,7 @@ import ./reserves { Muscle, Reserves }
 import ./rests
 import ./rounds { Rounds }
 import ./rules
-import ./steps { Danced, Step, cost_of, is_cost_of, listed_total }
+import ./steps { Danced, Step, cost_of, is_cost_of, listed_total, substitutions_in }
 import ./suspicion { Suspicion }
 import ./view { View }
 import ./wrapping { listing, wrapped }

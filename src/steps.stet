@@ -102,3 +102,17 @@ pub fn cost_of(steps: [Danced]) -> Reserves {
 pub fn Step.in_answer_to(self, asked: Step) -> Danced {
   Danced { step: self, role: if self == asked { :matching } else { :replacing(asked) } }
 }
+
+// `position` counts from 1, as the player does.
+pub data Substitution { position: Int, asked: Step, given: Step }
+
+pub fn substitutions_in(answer: [Danced]) -> List<Substitution> {
+  var found = List<Substitution>()
+  for at, danced in answer {
+    if danced.role is :replacing(asked) {
+      found.push(Substitution { position: at + 1, asked, given: danced.step })
+    }
+  }
+
+  found
+}

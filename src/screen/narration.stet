@@ -35,12 +35,10 @@ fn move_text(side: Side, move: Move, asked: [Step]) -> Text {
 }
 
 fn answer_text(start: Str, asked: [Step], answer: [Step]) -> Text {
-  var parts = List<Text>()
-  for at, step in answer {
-    parts.push(
-      if step == asked[at] { step.name } else { "{step.name} (instead of {asked[at].name})" }
-    )
-  }
+  parts = as_danced(asked, answer).map(danced => match danced.role {
+    :replacing(replaced) => "{danced.step.name} (instead of {replaced.name})"
+    :matching | :added => "{danced.step.name}"
+  })
 
   wrapped(listing(start, parts, "."))
 }

@@ -91,19 +91,12 @@ fn move_entry(move: Move, floor: Floor) -> Text {
     :add(step) => "  {who} added {step.name}: -{slashed(step.cost())}"
     :yield => "  {who} yielded the round."
     :answer(answer) => {
-      cost = "-{slashed(cost_of(as_danced(floor.sequence, answer)))}"
-      swaps = substitutions(floor.sequence, answer)
+      danced = as_danced(floor.sequence, answer)
+      cost = "-{slashed(cost_of(danced))}"
+      swaps = substitutions_in(danced)
+        .map(swapped => "{swapped.given.name} for {swapped.asked.name} at {swapped.position}")
       if swaps.is_empty() { return "  {who} matched the sequence: {cost}" }
       wrapped(listing("  {who} answered with ", swaps, ": {cost}"), indent: "      ")
     }
   }
-}
-
-fn substitutions(asked: [Step], answer: [Step]) -> List<Text> {
-  var swaps = List<Text>()
-  for at, step in answer {
-    if step != asked[at] { swaps.push("{step.name} for {asked[at].name} at {at + 1}") }
-  }
-
-  swaps
 }
