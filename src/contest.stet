@@ -114,53 +114,3 @@ fn decide_rest(view: View, effort: Int, take rng: random.Rng) -> RestDecision {
   tended = computer.muscle_to_tend(view, effort, edit rng)
   RestDecision { tended, rng }
 }
-
-// Two contests that differ in the player's secret and reserves get the same turn from the computer,
-// and leave it in the same state of mind. Nothing has to call this.
-pub fn never_peeks(edit a: Contest, edit b: Contest) -> ProofOnly<Bool> fails nothing {
-  proved require a.duel.floor.turn is :computer and a.duel.floor.stage is :answering | :adding
-  proved require look_alike_to_computer(a, b)
-
-  claim result
-
-  // This is all that the computer is given.
-  prove identical(View(a.duel, :computer), View(b.duel, :computer))
-
-  a.take_computers_turn()
-  b.take_computers_turn()
-  proof_only(
-    a.effort == b.effort
-      and identical(a.rng, b.rng)
-      and a.duel.history.size == b.duel.history.size
-      and every at, played in a.duel.history { played.move == b.duel.history[at].move },
-  )
-}
-
-// The same goes for a rest, even if the player tends something else in each contest. They stay
-// alike in all that `never_peeks` requires. Nothing has to call this.
-pub fn never_peeks_at_a_rest(
-  edit a: Contest,
-  edit b: Contest,
-  tended_in_a: Muscle,
-  tended_in_b: Muscle,
-) -> ProofOnly<Bool> fails nothing {
-  proved require a.duel.floor.stage is :resting and look_alike_to_computer(a, b)
-
-  claim result
-
-  // This is all that the computer is given.
-  prove identical(View(a.duel, :computer), View(b.duel, :computer))
-
-  a.rest(tended_in_a)
-  b.rest(tended_in_b)
-  proof_only(look_alike_to_computer(a, b))
-}
-
-spec fn look_alike_to_computer(a: Contest, b: Contest) -> Bool {
-  a.duel.floor == b.duel.floor
-    and a.duel.history == b.duel.history
-    and a.duel.computer == b.duel.computer
-    and a.duel.player.shown == b.duel.player.shown
-    and a.effort == b.effort
-    and identical(a.rng, b.rng)
-}

@@ -1,5 +1,5 @@
 // One sitting: the player's lines go in, and the lines to print come out.
-part secrecy
+part proofs/no_peeking
 
 import random
 import ./answers
@@ -8,7 +8,7 @@ import ./computer
 import ./contest { Contest }
 import ./deals
 import ./duel { Duel, Move, Side }
-import ./reserves { Reserves }
+import ./reserves { Muscle, Reserves }
 import ./rules
 import ./screen { Objection }
 import ./view { View }

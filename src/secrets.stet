@@ -1,5 +1,5 @@
 // All that a dancer hides. With the steps that they've shown, it decides their reserves.
-part proofs/secrets
+part proofs/rest_lemmas
 
 import ./deals { Deal }
 import ./reserves { Muscle, Reserves }

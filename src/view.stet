@@ -23,12 +23,3 @@ pub fn View.new(duel: Duel, side: Side) -> View {
     floor: duel.floor,
   }
 }
-
-// Two duels look the same if they differ only in the other dancer's reserves.
-pub proof fn hides_the_others_reserves(a: Duel, b: Duel, side: Side) {
-  require a.floor == b.floor
-  require identical(a.dancer(side), b.dancer(side))
-  require a.dancer(side.other()).shown == b.dancer(side.other()).shown
-
-  claim View(a, side) == View(b, side)
-}
