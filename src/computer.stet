@@ -1,8 +1,8 @@
 // The computer's dancer. It tries each choice against reserves that it suspects the other to have.
 import random
 import ./answers { Answer }
-import ./duel { Move }
-import ./rehearsal { Imagined, Rehearsal, mover_wins, strain }
+import ./duel { Move, Side }
+import ./rehearsal { Imagined, Rehearsal, imagined_winner, strain }
 import ./reserves { Muscle, Reserves }
 import ./rounds { Rounds }
 import ./rules
@@ -71,8 +71,8 @@ pub fn muscle_to_tend(view: View, effort: Int, edit rng: random.Rng) -> Muscle u
   }
 
   // Each is rehearsed, with the other dancer having just the reserves that it would leave them.
-  claim after Suspicion.draw(_, _) returned _ { mover_wins called }
-  claim before mover_wins(rehearsal, _) {
+  claim after Suspicion.draw(_, _) returned _ { imagined_winner called }
+  claim before imagined_winner(rehearsal, _) {
     other = if view.floor.turn == view.side { rehearsal.waiter } else { rehearsal.mover }
     last Suspicion.draw returned guess and every muscle: Muscle {
       other.left.in_muscle(muscle) == guess.amount_left(other_shown, muscle)
@@ -144,20 +144,19 @@ fn plans_for(view: View) -> List<Plan> {
 }
 
 fn Plan.wins_rehearsal(self, view: View, other_left: Reserves, edit rng: random.Rng) -> Bool {
-  var me = Imagined { left: view.left, rounds_won: view.floor.rounds_won(view.side) }
-  other = Imagined { left: other_left, rounds_won: view.floor.rounds_won(view.side.other()) }
-  match self {
+  rehearsal = match self {
     :dance(answer, added) => {
-      me.left = me.left.minus(answer.cost.plus(added.cost()))
-      sequence = answer.steps + [added]
-      not mover_wins(Rehearsal { mover: other, waiter: me, sequence }, edit rng)
+      left = view.left.minus(answer.cost.plus(added.cost()))
+      imagine(view, left, other_left, mover: view.side.other(), sequence: answer.steps + [added])
     }
     :yield => {
-      var rehearsal = Rehearsal { mover: me, waiter: other, sequence: [] }
-      rehearsal.yield_round()
-      mover_wins(rehearsal, edit rng)
+      var yielded = imagine(view, view.left, other_left, mover: view.side, sequence: [])
+      yielded.yield_round()
+      yielded
     }
   }
+
+  imagined_winner(rehearsal, edit rng) == view.side
 }
 
 // `other_left` is what the other dancer has after the same rest.
@@ -167,15 +166,30 @@ fn wins_after_tending(
   other_left: Reserves,
   edit rng: random.Rng,
 ) -> Bool {
-  me = Imagined {
-    left: rests.rested(view.left, muscle),
-    rounds_won: view.floor.rounds_won(view.side),
+  left = rests.rested(view.left, muscle)
+  rehearsal = imagine(view, left, other_left, mover: view.floor.turn, sequence: [])
+  imagined_winner(rehearsal, edit rng) == view.side
+}
+
+// The duel at its present score, if the dancers had these reserves and `mover` faced this sequence.
+fn imagine(
+  view: View,
+  left: Reserves,
+  other_left: Reserves,
+  mover: Side,
+  take sequence: List<Step>,
+) -> Rehearsal {
+  (side, other_side) = (view.side, view.side.other())
+  me = Imagined { side, left, rounds_won: view.floor.rounds_won(side) }
+  other = Imagined {
+    side: other_side,
+    left: other_left,
+    rounds_won: view.floor.rounds_won(other_side),
   }
 
-  other = Imagined { left: other_left, rounds_won: view.floor.rounds_won(view.side.other()) }
-  if view.floor.turn == view.side {
-    mover_wins(Rehearsal { mover: me, waiter: other, sequence: [] }, edit rng)
+  if mover == side {
+    Rehearsal { mover: me, waiter: other, sequence }
   } else {
-    not mover_wins(Rehearsal { mover: other, waiter: me, sequence: [] }, edit rng)
+    Rehearsal { mover: other, waiter: me, sequence }
   }
 }

@@ -1,29 +1,26 @@
 // Quickly imagines how a duel might go on, with both dancers following simple habits.
 // This only advises the computer, and never touches a real dancer.
 import random
-import ./duel { rounds_to_win }
+import ./duel { Side, rounds_to_win }
 import ./reserves { Muscle, Reserves }
 import ./rests
 import ./steps { Step }
 
-pub data Imagined { left: Reserves, rounds_won: Int }
+pub data Imagined { side: Side, left: Reserves, rounds_won: Int }
 
 // It's the mover's turn to answer the sequence, which is empty if they open the round.
 pub data Rehearsal { mover: Imagined, waiter: Imagined, sequence: List<Step> }
 
-// Returns whether the dancer who moves first wins the duel.
-pub fn mover_wins(take rehearsal: Rehearsal, edit rng: random.Rng) -> Bool {
-  var is_first_mover = true
+pub fn imagined_winner(take rehearsal: Rehearsal, edit rng: random.Rng) -> Side {
   while rehearsal.waiter.rounds_won < rounds_to_win {
     if rehearsal.dances_on(edit rng) {
       swap(edit rehearsal.mover, edit rehearsal.waiter)
-      is_first_mover = not is_first_mover
     } else {
       rehearsal.yield_round()
     }
   }
 
-  not is_first_mover
+  rehearsal.waiter.side
 }
 
 // The mover gives up the round. Unless that ends the duel, each dancer tends their weakest muscle.
