@@ -6,6 +6,26 @@ import ./reserves { Muscle, Reserves }
 import ./rests
 import ./steps { Step }
 
+// These numbers are judgments of how people dance, and no rule gives them. Changing one changes the
+// computer's moves, and so the duel that a seed plays.
+
+// The part of a round's strength that a dancer will put into one turn. It's drawn each time, from
+// 30% to all of it, so that the rehearsals have both cautious dancers and stubborn ones.
+const least_stake = 0.3
+const stake_spread = 0.7
+
+// In choosing a step, one's own strain counts for a little more than the other's. It's certain,
+// while the other may substitute or yield.
+const own_strain_weight = 1.2
+
+// The most that chance adds to a step's appeal. It's enough to vary the choice among steps that are
+// nearly as good, and too little to pass over one that's clearly best.
+const most_whim = 0.05
+
+// Strain treats a muscle as having this much more, so that an empty one doesn't divide by zero, and
+// a nearly empty one doesn't drown out the other two.
+const strain_cushion = 10
+
 pub data Imagined { side: Side, left: Reserves, rounds_won: Int }
 
 // It's the mover's turn to answer the sequence, which is empty if they open the round.
@@ -56,7 +76,8 @@ fn Rehearsal.is_worth_it(self, left_after: Reserves, edit rng: random.Rng) -> Bo
   rounds_needed = rounds_to_win - @mover.rounds_won
   cost = @mover.left.total() - left_after.total()
   to_come = (rounds_needed - 1) * (rests.tended_gain + 2 * rests.other_gain)
-  F64(cost * rounds_needed) < F64(@mover.left.total() + to_come) * (0.3 + 0.7 * rng.float())
+  stake = least_stake + stake_spread * rng.float()
+  F64(cost * rounds_needed) < F64(@mover.left.total() + to_come) * stake
 }
 
 fn easiest_answer(asked: Step, left: Reserves) -> Step? {
@@ -82,10 +103,11 @@ fn Rehearsal.best_attack(self, left: Reserves, edit rng: random.Rng) -> Step? {
   for step in Step.all {
     cost = step.cost()
     if not step.can_follow(@sequence) or not left.covers(cost) { continue }
-    gain = strain(cost, @waiter.left) - 1.2 * strain(cost, left) + 0.05 * rng.float()
-    if gain > most {
+    whim = most_whim * rng.float()
+    appeal = strain(cost, @waiter.left) - own_strain_weight * strain(cost, left) + whim
+    if appeal > most {
       best = step
-      most = gain
+      most = appeal
     }
   }
 
@@ -94,5 +116,7 @@ fn Rehearsal.best_attack(self, left: Reserves, edit rng: random.Rng) -> Step? {
 
 // How much a cost hurts. It hurts more in a muscle that has little left.
 pub fn strain(cost: Reserves, left: Reserves) -> F64 {
-  Muscle.all.sum(muscle => F64(cost.in_muscle(muscle)) / F64(left.in_muscle(muscle) + 10))
+  Muscle.all.sum(
+    muscle => F64(cost.in_muscle(muscle)) / F64(left.in_muscle(muscle) + strain_cushion)
+  )
 }

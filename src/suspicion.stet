@@ -11,6 +11,21 @@ import ./steps { Danced }
 // A muscle is named as the weak spot once it's this likely, which is just above a toss-up.
 const enough_to_suspect = 0.55
 
+// The next three are judgments of how people choose, and no rule gives them. Changing one changes
+// the computer's moves, and so the duel that a seed plays.
+
+// A muscle's need of tending is reckoned as if it had this much more, so that even an empty one
+// isn't sure to be tended.
+const need_cushion = 10
+
+// How sharply that need grows as a muscle tires. With half as much, counting the cushion, it's four
+// times as likely to be tended.
+const need_power = 2
+
+// How much a substitution counts for. Squared, a single one is enough to raise a suspicion, and a
+// couple of bluffs can still turn it elsewhere.
+const substitution_power = 2
+
 // For each possible secret, this has how likely it seems, and the weak spot that it would mean.
 pub data Suspicion { secrets: List<Secret>, weights: List<F64>, weak_spots: List<Muscle> }
 
@@ -40,7 +55,7 @@ fn chance_of_tending(muscle: Muscle, left: Reserves) -> F64 {
   need(left.in_muscle(muscle)) / Muscle.all.sum(choice => need(left.in_muscle(choice)))
 }
 
-fn need(amount_left: Int) -> F64 { 1.0 / F64(amount_left + 10).powi(2) }
+fn need(amount_left: Int) -> F64 { 1.0 / F64(amount_left + need_cushion).powi(need_power) }
 
 // Dancers tend to move work from a tired muscle to a fresher one. Any substitution may be a bluff,
 // so none of them brings this to 0.
@@ -50,7 +65,7 @@ fn weigh_and_spend(steps: [Danced], edit left: Reserves) -> F64 {
     if danced.role is :replacing(asked) {
       spared = F64(left.in_muscle(asked.muscle))
       used = F64(left.in_muscle(danced.step.muscle))
-      weight *= (used / (used + spared)).powi(2)
+      weight *= (used / (used + spared)).powi(substitution_power)
     }
 
     left = left.minus(danced.cost())
