@@ -103,7 +103,7 @@ fn most_often_winning(
   suspicion = Suspicion(other_shown)
   var wins = List.filled(choice_count, 0)
   for _ in 0..effort {
-    other_left = suspicion.draw(edit rng).left_after(other_shown)
+    other_left = suspicion.draw(edit rng).reserves_left(other_shown)
       else panic("only secrets that pay are suspected")
 
     // Every choice meets the same luck, so that a few rehearsals are enough to compare them.

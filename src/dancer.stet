@@ -73,7 +73,7 @@ pub fn Dancer.rest(edit self, tended: Muscle) {
 
 // The dancer as they were at the end of an earlier round, before its rest.
 pub fn Dancer.at_end_of(self, round: Size) -> Dancer {
-  require round < @shown.earlier.size
+  require round < @shown.current_round()
 
   claim result.secret.dealt == @secret.dealt and result.secret.tended == @secret.tended[..round]
   claim result.shown.earlier == @shown.earlier[..round]
@@ -81,7 +81,7 @@ pub fn Dancer.at_end_of(self, round: Size) -> Dancer {
 
   secret = Secret { dealt: @secret.dealt, tended: @secret.tended[..round] }
   shown = Rounds { earlier: @shown.earlier[..round], current: @shown.earlier[round] }
-  left = secret.left_after(shown) else panic("the dancer paid for every round")
+  left = secret.reserves_left(shown) else panic("the dancer paid for every round")
   Dancer { secret, left, shown }
 }
 

@@ -1,4 +1,4 @@
-import ./helpers { amounts, spending }
+import ./helpers { amounts, steps_costing }
 
 const leap = Danced { step: :leap, role: :matching }
 
@@ -26,7 +26,7 @@ test "a sequence that can't be finished isn't started" {
 
 test "a dancer with nothing left can open after a rest" {
   var dancer = weak_in_the_legs()
-  dancer.perform(spending(12, 40, 38))
+  dancer.perform(steps_costing(12, 40, 38))
   dancer.rest(:back)
   expect dancer.left == amounts(4, 16, 4)
   dancer.perform([Danced { step: each(Step.all), role: :added }])
@@ -35,11 +35,11 @@ test "a dancer with nothing left can open after a rest" {
 test "the weak spot moves only at a rest, to the muscle that then has least" {
   (tended, weak_spot) = each((Muscle.hands, Muscle.legs), (Muscle.legs, Muscle.hands))
   var dancer = Dancer.new(amounts(36, 39, 15))
-  dancer.perform(spending(22, 16, 8))
+  dancer.perform(steps_costing(22, 16, 8))
   tired = dancer
   dancer.rest(tended)
   expect dancer.weak_spot() == weak_spot
-  dancer.perform(spending(0, 26, 0))
+  dancer.perform(steps_costing(0, 26, 0))
   expect dancer.left.weakest() == :back and dancer.weak_spot() == weak_spot
   expect dancer.at_end_of(0) == tired
 }

@@ -6,7 +6,7 @@ import ./reserves { Muscle, Reserves }
 import ./rounds { Rounds }
 import ./rules
 import ./secrets { Secret }
-import ./steps { Danced, Step, cost_of, least_difficulty, left_after }
+import ./steps { Danced, Step, cost_of, least_difficulty, amount_after_paying }
 
 pub const rounds_to_win = 2
 
@@ -59,8 +59,8 @@ pub type Duel {
   // Nobody is asked to answer nothing.
   claim if @floor.stage is :answering { not @floor.sequence.is_empty() }
   // Each dancer has had just one rest between each two rounds.
-  claim @player.shown.earlier.size == rules.rounds_begun(@floor) - 1
-  claim @computer.shown.earlier.size == rules.rounds_begun(@floor) - 1
+  claim @player.shown.rest_count() == rules.rounds_begun(@floor) - 1
+  claim @computer.shown.rest_count() == rules.rounds_begun(@floor) - 1
   claim if @floor.stage is :resting { @floor.sequence.is_empty() }
   // Every move spends a step or a round, so a duel can't go on forever.
   claim @history.size
@@ -118,7 +118,7 @@ pub fn Duel.play(edit self, move: Move) {
 
   // The history puts a move in the round that it's charged to.
   claim if succeeds {
-    @history[@history.size - 1].round() == @dancer(mover).shown.earlier.size
+    @history[@history.size - 1].round() == @dancer(mover).shown.current_round()
   }
 
   claim never panics
@@ -146,9 +146,9 @@ pub fn Duel.play(edit self, move: Move) {
     had = (old self).dancer(mover).left
     has = @dancer(mover).left
     steps = rules.steps_of(move, asked)
-    has.legs == left_after(had, steps, :legs)
-      and has.back == left_after(had, steps, :back)
-      and has.hands == left_after(had, steps, :hands)
+    has.legs == amount_after_paying(had, steps, :legs)
+      and has.back == amount_after_paying(had, steps, :back)
+      and has.hands == amount_after_paying(had, steps, :hands)
   }
 
   // Nobody gets through a sequence with easier steps.

@@ -8,7 +8,7 @@ import ./secrets { Secret }
 pub fn possible_secrets(shown: Rounds) -> List<Secret> {
   claim every secret: Secret { result.has(secret) == secret.explains(shown) }
 
-  secrets.all(shown.earlier.size).filter(secret => secret.left_after(shown) is not none)
+  secrets.all(shown.rest_count()).filter(secret => secret.reserves_left(shown) is not none)
 }
 
 // Whether a real dancer could have shown these steps.
@@ -40,8 +40,8 @@ pub fn range(shown: Rounds, muscle: Muscle) -> Range {
     secret.explains(shown) and secret.amount_left(shown, muscle) == result.most
   }
 
-  amounts = secrets.all(shown.earlier.size)
-    .filter_map(secret => secret.left_after(shown)?.in_muscle(muscle))
+  amounts = secrets.all(shown.rest_count())
+    .filter_map(secret => secret.reserves_left(shown)?.in_muscle(muscle))
   least = amounts.min() else panic("the dancer's own secret paid for the steps")
   most = amounts.max() else panic("the dancer's own secret paid for the steps")
   Range { least, most }

@@ -1,4 +1,4 @@
-import ./helpers { spending }
+import ./helpers { steps_costing }
 import ./reserves { Reserves }
 import ./steps { Danced, Step }
 
@@ -44,16 +44,16 @@ fn ranges(take earlier: List<List<Danced>>, take current: List<Danced>) -> Text 
 
 test "after a rest, any muscle may have been tended" {
   expect ranges([[]], []) == "12-45 12-45 12-45"
-  expect ranges([spending(22, 16, 8)], []) == "11-39 4-45 4-45"
+  expect ranges([steps_costing(22, 16, 8)], []) == "11-39 4-45 4-45"
 }
 
 test "steps that only a tended muscle could pay for give the choice away" {
-  (first, second) = (spending(18, 17, 3), spending(6, 4, 20))
+  (first, second) = (steps_costing(18, 17, 3), steps_costing(6, 4, 20))
   expect ranges([first], []) == "15-43 16-44 9-29"
   expect ranges([first], second) == "9-25 12-28 1-9"
   expect ranges([first, second], []) == "13-41 16-44 5-25"
 }
 
 test "the same spending tells less if most of it came after a rest" {
-  expect ranges([spending(2, 0, 0)], spending(16, 17, 3)) == "0-29 0-28 9-42"
+  expect ranges([steps_costing(2, 0, 0)], steps_costing(16, 17, 3)) == "0-29 0-28 9-42"
 }

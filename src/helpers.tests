@@ -10,18 +10,18 @@ import ./steps { Danced, Step }
 pub fn amounts(legs: Int, back: Int, hands: Int) -> Reserves { Reserves { legs, back, hands } }
 
 // Steps that cost just this much in all, with no substitute among them.
-pub fn spending(legs: Int, back: Int, hands: Int) -> List<Danced> {
-  steps_costing(amounts(legs, back, hands), Step.all) else panic("no steps cost just that")
+pub fn steps_costing(legs: Int, back: Int, hands: Int) -> List<Danced> {
+  find_steps(amounts(legs, back, hands), Step.all) else panic("no steps cost just that")
 }
 
-fn steps_costing(cost: Reserves, choices: [Step]) -> List<Danced>? {
+fn find_steps(cost: Reserves, choices: [Step]) -> List<Danced>? {
   if cost.total() == 0 { return [] }
   step = try choices.last()
-  if cost.covers(step.cost()) and steps_costing(cost.minus(step.cost()), choices) is some(others) {
+  if cost.covers(step.cost()) and find_steps(cost.minus(step.cost()), choices) is some(others) {
     return others + [Danced { step, role: :added }]
   }
 
-  steps_costing(cost, choices[..choices.size - 1])
+  find_steps(cost, choices[..choices.size - 1])
 }
 
 // Begins a game and types these lines. Returns the game, and the last text that it printed.

@@ -71,10 +71,10 @@ fn Rehearsal.dances_on(edit self, edit rng: random.Rng) -> Bool {
 
 // A dancer who can spare a round gives it up when one turn would take too much of what they have,
 // counting the rest that would come between two wins.
-fn Rehearsal.is_worth_it(self, left_after: Reserves, edit rng: random.Rng) -> Bool {
+fn Rehearsal.is_worth_it(self, would_leave: Reserves, edit rng: random.Rng) -> Bool {
   if @waiter.rounds_won == rounds_to_win - 1 or @sequence.is_empty() { return true }
   rounds_needed = rounds_to_win - @mover.rounds_won
-  cost = @mover.left.total() - left_after.total()
+  cost = @mover.left.total() - would_leave.total()
   to_come = (rounds_needed - 1) * (rests.tended_gain + 2 * rests.other_gain)
   stake = least_stake + stake_spread * rng.float()
   F64(cost * rounds_needed) < F64(@mover.left.total() + to_come) * stake

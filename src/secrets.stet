@@ -82,7 +82,7 @@ spec fn Secret.pays_for_each(self, earlier: [List<Danced>]) -> Bool {
 
 // Whether a dancer with this secret could have shown these steps in these rounds.
 pub spec fn Secret.explains(self, shown: Rounds) -> Bool {
-  @tended.size == shown.earlier.size
+  @tended.size == shown.rest_count()
     and @pays_for_each(shown.earlier)
     and @pays_for(shown.current, shown.earlier)
 }
@@ -107,8 +107,8 @@ pub fn Secret.rested_after(self, earlier: [List<Danced>]) -> Reserves? {
 }
 
 // The reserves that these steps leave, or none if they can't be paid for.
-pub fn Secret.left_after(self, shown: Rounds) -> Reserves? {
-  require shown.earlier.size == @tended.size
+pub fn Secret.reserves_left(self, shown: Rounds) -> Reserves? {
+  require shown.rest_count() == @tended.size
 
   claim never panics
   claim terminates

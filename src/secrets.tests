@@ -1,4 +1,4 @@
-import ./helpers { amounts, spending }
+import ./helpers { amounts, steps_costing }
 
 test "each rest triples the secrets" {
   rest_count = each(0..3)
@@ -7,12 +7,12 @@ test "each rest triples the secrets" {
 
 test "a rest pays for the steps after it, and for none before it" {
   secret = Secret { dealt: amounts(36, 39, 15), tended: [:hands] }
-  steps = spending(0, 0, 16)
-  expect secret.left_after(Rounds { earlier: [[]], current: steps }) == amounts(40, 43, 15)
-  expect secret.left_after(Rounds { earlier: [steps] }) is none
+  steps = steps_costing(0, 0, 16)
+  expect secret.reserves_left(Rounds { earlier: [[]], current: steps }) == amounts(40, 43, 15)
+  expect secret.reserves_left(Rounds { earlier: [steps] }) is none
 }
 
 test "the excess that one rest lost doesn't come back at the next" {
   secret = Secret { dealt: amounts(40, 36, 14), tended: [:legs, :back] }
-  expect secret.rested_after([[], spending(10, 20, 0)]) == amounts(39, 36, 22)
+  expect secret.rested_after([[], steps_costing(10, 20, 0)]) == amounts(39, 36, 22)
 }

@@ -79,7 +79,7 @@ pub spec fn is_cost_of(cost: Reserves, steps: [Danced]) -> Bool {
     and cost.hands == listed_total(steps, :hands)
 }
 
-pub spec fn left_after(reserves: Reserves, steps: [Danced], muscle: Muscle) -> Int {
+pub spec fn amount_after_paying(reserves: Reserves, steps: [Danced], muscle: Muscle) -> Int {
   reserves.in_muscle(muscle) - listed_total(steps, muscle)
 }
 

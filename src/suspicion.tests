@@ -1,4 +1,4 @@
-import ./helpers { spending }
+import ./helpers { steps_costing }
 import ./steps { Step }
 
 fn swapped(asked: Step, step: Step) -> Danced { Danced { step, role: :replacing(asked) } }
@@ -34,11 +34,11 @@ test "a rest by itself raises no suspicion" {
 }
 
 test "the suspicion is of the current round's weak spot, and not of the deal's" {
-  steps = spending(34, 18, 0)
+  steps = steps_costing(34, 18, 0)
   expect in_first_round(steps).weak_spot() == :hands
 
   // Only tended hands could pay for this, and then the legs began the round with 15 at most.
-  expect Suspicion.new(Rounds { earlier: [steps], current: spending(0, 0, 22) }).chance(:legs)
+  expect Suspicion.new(Rounds { earlier: [steps], current: steps_costing(0, 0, 22) }).chance(:legs)
     == 1.0
 }
 
@@ -47,7 +47,7 @@ test "a substitution still counts after a rest" {
 }
 
 test "a dancer is thought likeliest to have tended the most tired muscle" {
-  suspicion = Suspicion.new(Rounds { earlier: [spending(18, 18, 8)] })
+  suspicion = Suspicion.new(Rounds { earlier: [steps_costing(18, 18, 8)] })
   likeliest = suspicion.weights.find_max_by(weight => weight) else panic("no secret fits")
   expect suspicion.secrets[likeliest].tended == [:hands]
 }
@@ -60,13 +60,13 @@ test "a suspicion at a round's start was held in that round" {
 }
 
 test "a suspicion from an earlier round wasn't held in this one" {
-  shown = Rounds { current: spending(34, 18, 0) }
+  shown = Rounds { current: steps_costing(34, 18, 0) }
   expect was_ever_suspected(shown, :hands)
   expect not was_ever_suspected(shown.after_rest(), :hands)
 }
 
 test "after a rest, every secret that fits the steps gets drawn" {
-  suspicion = Suspicion.new(Rounds { earlier: [spending(34, 18, 0) + [swapped(:sway, :tap)]] })
+  suspicion = Suspicion.new(Rounds { earlier: [steps_costing(34, 18, 0) + [swapped(:sway, :tap)]] })
   var rng = random.new(1), drawn = Set<Secret>()
   for _ in 0..50_000 { drawn.add(suspicion.draw(edit rng)) }
   expect drawn == Set.of(suspicion.secrets)

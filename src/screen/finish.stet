@@ -45,7 +45,7 @@ fn reveal_reserves(player: Dancer, computer: Dancer) -> Text {
 // Each round that was begun, with the rests between them.
 fn reveal_rounds(player: Dancer, computer: Dancer) -> Text {
   var lines = List<Text>()
-  for round in 0..player.shown.earlier.size {
+  for round in 0..player.shown.current_round() {
     (you, rival) = (player.at_end_of(round), computer.at_end_of(round))
     lines.push(reveal_round(you, rival))
     lines.push(
@@ -73,7 +73,7 @@ fn reveal_round(player: Dancer, computer: Dancer) -> Text {
 
   (yours, rivals) = (player.weak_spot(), computer.weak_spot())
   """
-      Round {player.shown.earlier.size + 1}   Weak spots: your {yours.name}, and your rival's {rivals.name}.
+      Round {player.shown.current_round() + 1}   Weak spots: your {yours.name}, and your rival's {rivals.name}.
                 At its end, your rival {guess}.
     """
 }

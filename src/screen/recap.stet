@@ -3,7 +3,7 @@ part of screen
 
 // This is given nothing of the rival's but its moves, since all else is secret until the finish.
 pub fn recap(history: [Played], player: Dancer, rivals_shown: Rounds) -> Text {
-  proved require rivals_shown.earlier.size == player.shown.earlier.size
+  proved require rivals_shown.current_round() == player.shown.current_round()
 
   claim before round_recap(told, moves, yours, rivals) {
     moves == history
@@ -19,7 +19,7 @@ pub fn recap(history: [Played], player: Dancer, rivals_shown: Rounds) -> Text {
     lines.push(rest_recap(round, player))
   }
 
-  round = player.shown.earlier.size
+  round = player.shown.current_round()
   lines.append(round_recap(round, history, player.shown.current, rivals_shown.current))
   lines.join("\n")
 }
@@ -33,17 +33,17 @@ fn round_recap(round: Size, history: [Played], yours: [Danced], rivals: [Danced]
   claim every at, played in made { result[at + 1] == move_entry(played.move, played.was) }
 
   // Each total stands beside the dancer who paid it.
-  claim result[result.size - 1].ends_with("you {spending(yours)}, rival {spending(rivals)}")
+  claim result[result.size - 1].ends_with("you {spent_text(yours)}, rival {spent_text(rivals)}")
 
   moves = history.filter(played => played.round() == round)
   var lines: List<Text> = ["Round {round + 1}"]
   if moves.is_empty() { lines.push("  No moves yet.") }
   for played in moves { lines.push(move_entry(played.move, played.was)) }
-  lines.push("  Spent this round: you {spending(yours)}, rival {spending(rivals)}")
+  lines.push("  Spent this round: you {spent_text(yours)}, rival {spent_text(rivals)}")
   lines
 }
 
-fn spending(steps: [Danced]) -> Text {
+fn spent_text(steps: [Danced]) -> Text {
   claim before slashed(spent) { is_cost_of(spent, steps) }
   claim last slashed returned amount and result == amount
 
@@ -53,7 +53,7 @@ fn spending(steps: [Danced]) -> Text {
 // The rest that followed a round. Even the rival's gain is left out, since it would give away what
 // was tended, and any reserve that reached the limit.
 fn rest_recap(round: Size, player: Dancer) -> Text {
-  proved require round < player.shown.earlier.size
+  proved require round < player.shown.current_round()
 
   // The gain is what the player began the next round with, less what this one had left them.
   claim before slashed(gained) {
