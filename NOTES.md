@@ -11,8 +11,7 @@ None.
    one rest between each two rounds. It's never below 0 or above 45. A substitute's extra is a listed cost.
 3. A substitute always costs more in all than the step that it replaces.
 4. The truth is never ruled out, whatever is tended. Both estimates include it, and my true reserves
-   are among those that my rival weighs when it chooses what to tend. The suspicion is no part of an
-   estimate, and can be wrong.
+   are among those that my rival weighs when it chooses what to tend.
 5. My rival never peeks: its estimate uses only the steps that I've shown and their rounds, and its
    moves and what it tends use nothing of mine but those. So none of them depends on what I tend.
 6. Until the finish, nothing that I see, even in a recap, depends on my rival's reserves or on what it
